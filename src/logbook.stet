@@ -1,0 +1,65 @@
+// Everything that happens in the open: calls, drifts and ballots. There are no secrets here, so
+// whatever is worked out from a Logbook is something that any flock could know.
+import ./sky { Pull, Vector }
+
+pub table Flock | title: Str {
+  you           | "You"
+  barnacle      | "Barnacle"
+  canada        | "Canada"
+  greylag       | "Greylag"
+  pinkfoot      | "Pinkfoot"
+  snow          | "Snow"
+}
+
+pub const flock_count = 6
+pub const day_count = 7
+
+// These have an entry for each flock, in the table's order.
+pub type Pulls = [Pull; flock_count]
+pub type Ballots = [Flock; flock_count]
+
+// Nobody rests on the first day.
+pub data Day { resting: Flock?, calls: Pulls, drift: Vector }
+
+// A poll follows each day but the last, and chooses who rests on the next.
+pub data Logbook { days: List<Day> = [], polls: List<Ballots> = [] }
+
+pub fn workers(resting: Flock?) -> List<Flock> { Flock.all.filter(flock => resting != flock) }
+
+// The sum of the working flocks' pulls.
+pub fn total(pulls: Pulls, resting: Flock?) -> Vector {
+  var sum = sky.still
+  for flock in Flock.all {
+    if resting != flock { sum = sum.plus(pulls[Int(flock)].vector()) }
+  }
+
+  sum
+}
+
+pub fn Day.called(self) -> Vector { total(@calls, @resting) }
+
+// What the wind and any lies added to the calls.
+pub fn Day.gap(self) -> Vector { @drift.minus(@called()) }
+
+pub fn votes_for(ballots: Ballots, flock: Flock) -> Int { ballots.count(named => named == flock) }
+
+// The flock with the most votes. A tie goes to the one that was named first.
+pub fn elected(ballots: Ballots) -> Flock {
+  claim every flock: Flock { votes_for(ballots, flock) <= votes_for(ballots, result) }
+
+  var leader = ballots[0]
+  for named in ballots {
+    if votes_for(ballots, named) > votes_for(ballots, leader) { leader = named }
+  }
+
+  leader
+}
+
+// The flock that the latest poll sent to rest.
+pub fn Logbook.resting(self) -> Flock? { elected(try @polls.last()) }
+
+pub fn Logbook.days_left(self) -> Int { day_count - @days.size }
+
+pub fn Logbook.position(self) -> Vector {
+  Vector { east: @days.sum(day => day.drift.east), south: @days.sum(day => day.drift.south) }
+}
