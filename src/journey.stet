@@ -1,0 +1,76 @@
+// The whole truth about a flight: the public logbook, and the secrets behind it.
+import ./logbook { Ballots, Day, Flock, Logbook, Pulls }
+import ./sky { Lake, Pull, Wind, WrongLake }
+
+// What really moved the palace on one day.
+pub data Secret { pulls: Pulls, wind: Wind }
+
+pub type Journey {
+  pub readonly stray: Flock,
+  pub readonly wanted: WrongLake,
+  pub readonly log: Logbook = Logbook {},
+  pub readonly secrets: List<Secret> = [],
+}
+  claim @secrets.size == @log.days.size
+  claim every at, day in @log.days { explains(@secrets[at], day, @stray) }
+
+// Whether the day could have gone this way, if that flock is the stray: the drift is the sum of the
+// pulls and the wind, and no other computer flock broke its word.
+pub spec fn explains(secret: Secret, day: Day, stray: Flock) -> Bool {
+  day.drift.east == working_sum(secret.pulls, day.resting).0 + secret.wind.east
+    and day.drift.south == working_sum(secret.pulls, day.resting).1 + secret.wind.south
+    and every flock: Flock {
+      flock == :you or flock == stray or secret.pulls[Int(flock)] == day.calls[Int(flock)]
+    }
+}
+
+// East and south, added up over all six flocks, less the one that rests.
+pub spec fn working_sum(pulls: Pulls, resting: Flock?) -> (Int, Int) {
+  [a, b, c, d, e, f] = pulls
+  idle = if resting is some(flock) { pulls[Int(flock)] } else { sky.hover }
+  (
+    a.east + b.east + c.east + d.east + e.east + f.east - idle.east,
+    a.south + b.south + c.south + d.south + e.south + f.south - idle.south,
+  )
+}
+
+pub fn Journey.new(stray: Flock, wanted: WrongLake) -> Journey { Journey { stray, wanted } }
+
+pub fn Journey.is_over(self) -> Bool { @log.days.size == logbook.day_count }
+
+pub fn Journey.is_time_to_fly(self) -> Bool { @log.polls.size == @log.days.size }
+
+// Flies one day. If you're the stray, `stray_pull` is ignored, as is a resting flock's pull.
+pub fn Journey.fly(edit self, calls: Pulls, your_pull: Pull, stray_pull: Pull, wind: Wind) {
+  require @is_time_to_fly()
+  claim @log.days.size == old @log.days.size + 1
+  claim @log.days.last() is some(day) and day.calls == calls and day.resting == old @log.resting()
+  claim @secrets.last() is some(secret)
+    and secret.wind == wind
+    and secret.pulls[Int(Flock.you)] == your_pull
+    and (@stray == :you or secret.pulls[Int(@stray)] == stray_pull)
+  claim @log.position().minus(old @log.position()) == @log.days[@log.days.size - 1].drift
+
+  resting = @log.resting()
+  var pulls = calls
+  pulls[Int(@stray)] = stray_pull
+  pulls[Int(Flock.you)] = your_pull
+  drift = logbook.total(pulls, resting).plus(wind.vector())
+  @log.days.push(Day { resting, calls, drift })
+  @secrets.push(Secret { pulls, wind })
+}
+
+pub fn Journey.record_poll(edit self, ballots: Ballots) {
+  require not @is_time_to_fly(), not @is_over()
+
+  @log.polls.push(ballots)
+}
+
+pub fn Journey.landing(self) -> Lake { sky.landing(@log.position(), @wanted) }
+
+// If the palace lands on the third lake, which nobody wanted, everybody loses.
+pub fn Journey.has_won(self, flock: Flock) -> Bool {
+  require @is_over()
+
+  if flock == @stray { @landing() == @wanted } else { @landing() == :halcyon }
+}

@@ -1,0 +1,41 @@
+import ./sky { Vector }
+
+const south = Pull { east: 0, south: 3 }
+const west = Pull { east: -3, south: 0 }
+const calm = Wind { east: 0, south: 0 }
+
+test "the palace moves by the real pulls and the wind" {
+  var journey = Journey.new(:snow, :westmere)
+  journey.fly([south; 6], Pull { east: 1, south: 2 }, west, Wind { east: 1, south: -1 })
+  expect journey.log.position() == Vector { east: -1, south: 13 }
+}
+
+test "a resting stray moves nothing" {
+  var journey = Journey.new(:snow, :westmere)
+  journey.fly([south; 6], south, south, calm)
+  journey.record_poll([Flock.snow; 6])
+  journey.fly([south; 6], south, west, calm)
+  expect journey.log.days[1].resting == :snow
+  expect journey.log.position() == Vector { east: 0, south: 33 }
+}
+
+// Every flock calls this pull on every day, and Canada rests.
+fn fly_to_the_end(pull: Pull, wanted: WrongLake) -> Journey {
+  var journey = Journey.new(:snow, wanted)
+  loop {
+    journey.fly([pull; 6], pull, pull, calm)
+    if journey.is_over() { return journey }
+    journey.record_poll([Flock.canada; 6])
+  }
+}
+
+test "a side wins only on its own lake" {
+  homeward = fly_to_the_end(Pull { east: 1, south: 2 }, :westmere)
+  expect homeward.has_won(:you) and not homeward.has_won(:snow)
+
+  astray = fly_to_the_end(south, :westmere)
+  expect astray.has_won(:snow) and not astray.has_won(:you)
+
+  nowhere = fly_to_the_end(south, :northwater)
+  expect not nowhere.has_won(:snow) and not nowhere.has_won(:you)
+}
