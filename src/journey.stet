@@ -1,4 +1,5 @@
 // The whole truth about a flight: the public logbook, and the secrets behind it.
+import ./evidence
 import ./logbook { Ballots, Day, Flock, Logbook, Pulls }
 import ./sky { Lake, Pull, Wind, WrongLake }
 
@@ -73,4 +74,28 @@ pub fn Journey.has_won(self, flock: Flock) -> Bool {
   require @is_over()
 
   if flock == @stray { @landing() == @wanted } else { @landing() == :halcyon }
+}
+
+pub fn Journey.your_pulls(self) -> List<Pull> {
+  @secrets.map(secret => secret.pulls[Int(Flock.you)])
+}
+
+// A day never rules out a suspect if there's any way for that suspect to have caused it.
+pub proof fn possible_suspects_stay(day: Day, suspect: Flock, secret: Secret) {
+  require explains(secret, day, suspect)
+
+  claim not evidence.rules_out(day, suspect, none)
+  claim not evidence.rules_out(day, suspect, secret.pulls[Int(Flock.you)])
+}
+
+pub proof fn the_stray_is_never_cleared(journey: Journey) {
+  claim not evidence.is_cleared(journey.log.days, journey.stray)
+  claim not evidence.is_cleared_for_you(journey.log.days, journey.your_pulls(), journey.stray)
+
+  prove every at, day in journey.log.days {
+    not evidence.rules_out(day, journey.stray, none)
+      and not evidence.rules_out(day, journey.stray, journey.secrets[at].pulls[Int(Flock.you)])
+  } by {
+    possible_suspects_stay(day, journey.stray, journey.secrets[at])
+  }
 }
