@@ -1,0 +1,87 @@
+// Weighs the suspects by Bayes' rule: how likely would these drifts be, if that flock were the stray?
+import ./evidence
+import ./logbook { Day, Flock }
+import ./sky { Pull, Vector }
+
+// A number for each flock, in the table's order.
+pub type Weights = [F64; logbook.flock_count]
+
+// What the flocks believe about how often a word is kept.
+const stray_honesty = 0.35
+const your_honesty_if_loyal = 0.95
+
+// The chance of each of `sky.all_pulls`, for a flock that made this call.
+fn habits(call: Pull, honesty: F64, appeal: fn(Pull) -> F64) -> List<F64> {
+  whole = sky.all_pulls.sum(pull => if pull == call { 0.0 } else { appeal(pull) })
+  sky.all_pulls.map(pull => if pull == call {
+    honesty
+  } else {
+    (1.0 - honesty) * appeal(pull) / whole
+  })
+}
+
+// A stray's lies nearly always hold the palace back. Any other is unlikely, but not impossible.
+fn stray_habits(call: Pull) -> List<F64> {
+  habits(call, stray_honesty, pull => if pull.waste() > call.waste() { 1.0 } else { 0.05 })
+}
+
+// The chance that a flock with these habits and the wind, between them, move the palace this far.
+fn chance_with_wind(distance: Vector, chances: [F64]) -> F64 {
+  if distance.beats_beyond_wind() > sky.max_beats { return 0.0 }
+  var sum = 0.0
+  for at, pull in sky.all_pulls {
+    sum += chances[at] * distance.minus(pull.vector()).wind_chance()
+  }
+
+  sum
+}
+
+// The chance of this day's drift, if the suspect is the stray.
+fn drift_chance(day: Day, suspect: Flock) -> F64 {
+  rest = evidence.unexplained(day, suspect, :you)
+  suspect_habits = stray_habits(day.calls[Int(suspect)])
+  if suspect == :you or day.resting == :you {
+    return if day.resting == suspect {
+      rest.wind_chance()
+    } else {
+      chance_with_wind(rest, suspect_habits)
+    }
+  }
+
+  your_habits = habits(day.calls[Int(Flock.you)], your_honesty_if_loyal, _ => 1.0)
+  if day.resting == suspect { return chance_with_wind(rest, your_habits) }
+
+  var sum = 0.0
+  for at, yours in sky.all_pulls {
+    sum += your_habits[at] * chance_with_wind(rest.minus(yours.vector()), suspect_habits)
+  }
+
+  sum
+}
+
+// Whether the flock was working, and called for less than a full pull toward home.
+pub fn called_astray(day: Day, flock: Flock) -> Bool {
+  day.resting != flock and day.calls[Int(flock)].waste() > 0
+}
+
+// How well this day fits the suspect's being the stray. Steering away openly counts as well as
+// lying.
+pub fn fit(day: Day, suspect: Flock) -> F64 {
+  waste = if called_astray(day, suspect) { day.calls[Int(suspect)].waste() } else { 0 }
+  drift_chance(day, suspect) * F64(1 + 2 * waste)
+}
+
+pub fn weigh(days: [Day]) -> Weights {
+  var weights: Weights = [1.0; 6]
+  for day in days { weights = updated(weights, day) }
+  weights
+}
+
+pub fn updated(weights: Weights, day: Day) -> Weights {
+  var next = weights
+  for flock in Flock.all { next[Int(flock)] *= fit(day, flock) }
+  next
+}
+
+// The suspect's part of all the suspicion, from 0 to 1.
+pub fn share(weights: Weights, suspect: Flock) -> F64 { weights[Int(suspect)] / weights.sum() }
