@@ -1,0 +1,123 @@
+// How a computer flock votes, and what it says. It's given the logbook and your vote, and no
+// secrets.
+import ./evidence
+import ./logbook { Flock, Logbook }
+import ./suspicion { Weights }
+
+pub type Computer = Flock where it != :you
+
+pub const computers: [Computer; 5] = [:barnacle, :canada, :greylag, :pinkfoot, :snow]
+
+// A bias makes a flock take some suspects more seriously than the evidence warrants.
+pub table Bias | strength: F64 | description: Str {
+  stubborn     | 2.5           | "hates to change its vote"
+  grudging     | 4.0           | "remembers who voted against it"
+  unbiased     | 1.0           | "goes by the numbers"
+  trusting     | 3.0           | "likes to follow your lead"
+  curious      | 3.0           | "wants to see everyone rest once"
+}
+
+pub fn bias_of(voter: Computer) -> Bias {
+  match voter {
+    :barnacle => :stubborn
+    :canada => :grudging
+    :greylag => :unbiased
+    :pinkfoot => :trusting
+    :snow => :curious
+    :you => panic("you aren't a computer flock")
+  }
+}
+
+fn is_biased_against(log: Logbook, voter: Computer, your_vote: Flock, suspect: Flock) -> Bool {
+  match bias_of(voter) {
+    :stubborn => log.polls.last() is some(poll) and poll[Int(voter)] == suspect
+    :grudging => log.polls.last() is some(poll) and poll[Int(suspect)] == voter
+    :unbiased => false
+    :trusting => your_vote == suspect
+    :curious => log.days.all(day => day.resting != suspect)
+  }
+}
+
+// How much your accusation adds to a suspect's weight, if the flocks don't suspect you at all.
+const sway = 0.6
+
+fn score(log: Logbook, weights: Weights, voter: Computer, your_vote: Flock, suspect: Flock) -> F64 {
+  var points = weights[Int(suspect)]
+  if is_biased_against(log, voter, your_vote, suspect) { points *= bias_of(voter).strength }
+  if suspect == your_vote {
+    points *= 1.0 + sway * (1.0 - suspicion.share(weights, :you))
+  }
+
+  points
+}
+
+// The flocks that the voter can still suspect.
+fn suspects(log: Logbook, voter: Computer) -> List<Flock> {
+  Flock.all.filter(flock => flock != voter and not evidence.is_cleared(log.days, flock))
+}
+
+// Breaks a tie in favor of the next flock around the table, so that no flock is always picked on.
+fn seats_after(voter: Flock, suspect: Flock) -> Int {
+  (Int(suspect) - Int(voter)).floor_mod(logbook.flock_count)
+}
+
+// The vote of a flock that knows itself to be loyal.
+pub fn loyal_vote(log: Logbook, voter: Computer, your_vote: Flock) -> Flock {
+  claim result != voter
+  claim every other: Flock {
+    if other != voter and not evidence.is_cleared(log.days, other) {
+      not evidence.is_cleared(log.days, result)
+    }
+  }
+
+  weights = suspicion.weigh(log.days)
+  best = suspects(log, voter).max_by(suspect => {
+    (score(log, weights, voter, your_vote, suspect), -seats_after(voter, suspect))
+  })
+
+  // Only a cornered stray, which votes this way to pass as loyal, runs out of suspects.
+  best else :you
+}
+
+// Days are counted from 1.
+pub type Reason =
+  | cornered
+  | only_suspect
+  | bias(Bias)
+  | persuaded
+  | quiet_rest(day: Int)
+  | called_astray(day: Int)
+  | gap_fits(day: Int)
+  | hunch
+
+// The grounds that a flock gives for a vote. They're worked out the same way for the stray.
+pub fn reason(log: Logbook, voter: Computer, your_vote: Flock, vote: Flock) -> Reason {
+  left = suspects(log, voter)
+  if left.is_empty() { return :cornered }
+  if left == [vote] { return :only_suspect }
+
+  weights = suspicion.weigh(log.days)
+  if left.any(other => weights[Int(other)] > 1.01 * weights[Int(vote)]) {
+    if is_biased_against(log, voter, your_vote, vote) { return :bias(bias_of(voter)) }
+    if vote == your_vote { return :persuaded }
+  }
+
+  if worst_day(log, vote) is some(at) {
+    day = log.days[at]
+    if day.resting == vote { return :quiet_rest(at + 1) }
+    return if suspicion.called_astray(day, vote) {
+      :called_astray(at + 1)
+    } else {
+      :gap_fits(at + 1)
+    }
+  }
+
+  if vote == your_vote { :persuaded } else { :hunch }
+}
+
+// The day that points most clearly to the suspect, if any points there more than chance would.
+fn worst_day(log: Logbook, suspect: Flock) -> Int? {
+  shares = log.days.map(day => suspicion.share(suspicion.weigh([day]), suspect))
+  at = try shares.find_max_by(share => share)
+  if shares[at] > 1.25 / F64(logbook.flock_count) { at } else { none }
+}
