@@ -1,0 +1,93 @@
+// How a computer flock plays the stray. It lies when the gain is worth the suspicion.
+import ./course
+import ./logbook { Ballots, Day, Flock, Logbook, Pulls }
+import ./sky { Pull, Vector, WrongLake }
+import ./suspicion
+import ./voting { Computer }
+
+// `caution` is how many wingbeats it expects to lose, on each day to come, once it's found out.
+pub data Stray { flock: Computer, wanted: WrongLake, caution: F64 }
+
+// Its real pull, given today's calls. It doesn't know your real pull or the wind.
+pub fn Stray.pull(self, log: Logbook, calls: Pulls) -> Pull {
+  call = calls[Int(@flock)]
+  if log.resting() == @flock { return call }
+
+  var best = call, best_payoff = @payoff(log, calls, call)
+  for pull in sky.all_pulls.filter(lie => @steers_its_way(lie, call)) {
+    payoff = @payoff(log, calls, pull)
+    if payoff > best_payoff {
+      best = pull
+      best_payoff = payoff
+    }
+  }
+
+  best
+}
+
+// A lie has to bring the palace nearer to the stray's own lake, and never beats toward the other.
+fn Stray.steers_its_way(self, lie: Pull, call: Pull) -> Bool {
+  if @wanted == :westmere {
+    lie.east < call.east and lie.south >= 0
+  } else {
+    lie.south < call.south and lie.east >= 0
+  }
+}
+
+// What a pull is worth, on average over the winds.
+fn Stray.payoff(self, log: Logbook, calls: Pulls, pull: Pull) -> F64 {
+  var pulls = calls
+  pulls[Int(@flock)] = pull
+  pulled = logbook.total(pulls, log.resting())
+  if log.days_left() == 1 {
+    return average_over_winds(pulled, drift => @landing_payoff(log.position().plus(drift)))
+  }
+
+  weights = suspicion.weigh(log.days)
+  exposure = average_over_winds(pulled, drift => {
+    suspicion.share(
+      suspicion.updated(weights, Day { resting: log.resting(), calls, drift }),
+      @flock,
+    )
+  })
+
+  useful_waste = min(pull.waste(), max(course.slack(log) + safety_margin, 0))
+  F64(useful_waste) - @caution * F64(log.days_left() - 1) * exposure
+}
+
+// Once home is this far out of reach, more lies would only risk its cover.
+const safety_margin = 4
+
+// No vote follows the last day, so all that matters then is the lake.
+fn Stray.landing_payoff(self, position: Vector) -> F64 {
+  lake = sky.landing(position, @wanted)
+  off = @wanted.place().minus(position)
+  tie_break = -0.00001 * F64(off.east * off.east + off.south * off.south)
+  tie_break + (if lake == @wanted { 1.0 } else { 0.0 })
+}
+
+fn average_over_winds(pulled: Vector, value: fn(Vector) -> F64) -> F64 {
+  var sum = 0.0
+  for east in -1..=1 {
+    for south in -1..=1 {
+      wind = Vector { east, south }
+      sum += wind.wind_chance() * value(pulled.plus(wind))
+    }
+  }
+
+  sum
+}
+
+// `ballots` has the vote that each flock would cast if it were loyal, which anybody can work out.
+// The stray casts its own, unless it would be sent to rest and another vote would save it.
+pub fn Stray.vote(self, ballots: Ballots) -> Flock {
+  if logbook.elected(ballots) == @flock {
+    for scapegoat in Flock.all {
+      var changed = ballots
+      changed[Int(@flock)] = scapegoat
+      if logbook.elected(changed) != @flock { return scapegoat }
+    }
+  }
+
+  ballots[Int(@flock)]
+}

@@ -1,0 +1,34 @@
+const usual = Pull { east: 1, south: 2 }
+const calls: Pulls = [usual; 6]
+const snow = Stray { flock: :snow, wanted: :westmere, caution: 2.0 }
+
+// A flight in which Canada has rested, with one day to go, that's headed this far short of home.
+fn last_morning(east: Int, south: Int) -> Logbook {
+  so_far = sky.home.minus(Vector { east, south }).minus(logbook.total(calls, :canada))
+  var days = List.filled(5, Day { resting: :canada, calls, drift: sky.still })
+  days.push(Day { resting: :canada, calls, drift: so_far })
+  Logbook { days, polls: List.filled(6, [Flock.canada; 6]) }
+}
+
+test "a reckless stray pulls as hard as it can toward its own lake" {
+  expect Stray { ..snow, caution: 0.0 }.pull(Logbook {}, calls).letters() == "www"
+  expect Stray { ..snow, wanted: :northwater, caution: 0.0 }.pull(Logbook {}, calls).letters()
+    == "nnn"
+}
+
+test "a timid stray keeps its word when a lie would give it away" {
+  var exposed: Pulls = [Pull { east: 0, south: 3 }; 6]
+  exposed[Int(Flock.snow)] = Pull { east: 3, south: 0 }
+  expect Stray { ..snow, caution: 100.0 }.pull(Logbook {}, exposed) == Pull { east: 3, south: 0 }
+}
+
+test "on the last day, even a timid stray goes for its lake" {
+  expect Stray { ..snow, caution: 100.0 }.pull(last_morning(sky.leeway - 2, 0), calls).letters()
+    == "www"
+}
+
+test "the stray changes its vote only to save itself" {
+  expect snow.vote([:canada, :snow, :snow, :canada, :snow, :you]) == :canada
+  expect snow.vote([:canada, :snow, :snow, :snow, :snow, :you]) == :you
+  expect snow.vote([:canada, :canada, :snow, :canada, :snow, :you]) == :you
+}
