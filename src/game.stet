@@ -1,0 +1,75 @@
+// A game: deals the secrets, and plays the computer flocks and the wind around your moves.
+import random { Rng }
+import ./course
+import ./journey { Journey }
+import ./logbook { Ballots, Flock, Pulls }
+import ./sky { Lake, Pull, Wind, WrongLake }
+import ./stray { Stray }
+import ./voting
+
+pub type Role = loyal | stray
+
+// The weather and the lots for the calls have generators of their own, so that what you see of
+// them doesn't depend on the secrets.
+pub type Game { pub readonly journey: Journey, caution: F64, weather: Rng, lots: Rng }
+
+// Each game's stray has a temper from this range, so that you can't count on one style of lying.
+const least_caution = 1.0
+const most_caution = 3.0
+
+// With no role given, you're as likely to be the stray as any other flock.
+pub fn Game.new(seed: Int, role: Role?) -> Game {
+  var dealer = random.stream(seed, 0)
+  is_you = dealer.below(logbook.flock_count) == 0
+  computer = voting.computers[dealer.below(voting.computers.size)]
+  wanted: WrongLake = if dealer.chance(0.5) { Lake.westmere } else { Lake.northwater }
+  are_you_stray = if role is some(chosen) { chosen == :stray } else { is_you }
+  Game {
+    journey: Journey.new(if are_you_stray { :you } else { computer }, wanted),
+    caution: least_caution + dealer.float() * (most_caution - least_caution),
+    weather: random.stream(seed, 1),
+    lots: random.stream(seed, 2),
+  }
+}
+
+fn Game.computer_stray(self) -> Stray? {
+  if @journey.stray == :you { return none }
+  Stray { flock: @journey.stray, wanted: @journey.wanted, caution: @caution }
+}
+
+// You call first, and this returns everybody's calls.
+pub fn Game.call(edit self, your_call: Pull) -> Pulls {
+  course.fill_in(@journey.log, your_call, edit @lots)
+}
+
+pub fn Game.fly(edit self, calls: Pulls, your_pull: Pull) {
+  stray_pull = if @computer_stray() is some(traitor) {
+    traitor.pull(@journey.log, calls)
+  } else {
+    your_pull
+  }
+
+  wind = Wind { east: sky.gusts[@weather.below(4)], south: sky.gusts[@weather.below(4)] }
+  @journey.fly(calls, your_pull, stray_pull, wind)
+}
+
+// You vote first, and the others follow.
+pub fn Game.vote(edit self, your_vote: Flock) -> Ballots {
+  claim @journey.log.polls == old @journey.log.polls + [result]
+  claim result[Int(Flock.you)] == your_vote
+
+  // Whatever the secrets are, a loyal flock's ballot follows from the logbook and your vote.
+  claim every voter: voting.Computer {
+    voter == @journey.stray
+      or result[Int(voter)] == voting.loyal_vote(old @journey.log, voter, your_vote)
+  }
+
+  var ballots: Ballots = [your_vote; 6]
+  for voter in voting.computers {
+    ballots[Int(voter)] = voting.loyal_vote(@journey.log, voter, your_vote)
+  }
+
+  if @computer_stray() is some(traitor) { ballots[Int(traitor.flock)] = traitor.vote(ballots) }
+  @journey.record_poll(ballots)
+  ballots
+}
