@@ -14,8 +14,8 @@ pub type Role = loyal | stray
 pub type Game { pub readonly journey: Journey, caution: F64, weather: Rng, lots: Rng }
 
 // Each game's stray has a temper from this range, so that you can't count on one style of lying.
-const least_caution = 1.0
-const most_caution = 3.0
+const least_caution = 12.0
+const most_caution = 24.0
 
 // With no role given, you're as likely to be the stray as any other flock.
 pub fn Game.new(seed: Int, role: Role?) -> Game {

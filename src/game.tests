@@ -45,44 +45,89 @@ test "every flock and both lakes get dealt" {
 }
 
 // Ways for you to play, for measuring the balance.
-type Style = careless | shrewd | honest | brazen | sly
+table Style | role: Role {
+  careless  | :loyal  // votes at random
+  sharp     | :loyal  // votes for the flock whose calls best fit the gaps
+  honest    | :stray  // never lies
+  brazen    | :stray  // lies outright every day
+  cunning   | :stray  // plays as a computer stray does
+}
 
 const usual = Pull { east: 1, south: 2 }
+const west = Pull { east: -3, south: 0 }
+const north = Pull { east: 0, south: -3 }
 
 fn prime_suspect(log: Logbook) -> Flock {
   weights = suspicion.weigh(log.days)
   voting.computers.max_by(flock => weights[Int(flock)]) else panic("there are five")
 }
 
-fn is_won(seed: Int, style: Style) -> Bool {
-  var game = Game.new(seed, if style is :careless | :shrewd { :loyal } else { :stray })
-  var dice = random.new(seed)
-  lie = if game.journey.wanted == :westmere {
-    Pull { east: -3, south: 0 }
-  } else {
-    Pull { east: 0, south: -3 }
+// How often a practiced player expects each pull from a stray that made this call.
+fn expectation(call: Pull, pull: Pull) -> F64 {
+  if pull == call { return 0.6 }
+  if pull == west or pull == north { return 0.15 }
+  if pull.waste() > 0 { 0.01 } else { 0.0001 }
+}
+
+// Unlike the flocks, this player knows that its own word was kept.
+fn fit_for_you(log: Logbook, suspect: Flock) -> F64 {
+  var fit = 1.0
+  for day in log.days {
+    rest = evidence.unexplained(day, suspect, suspect)
+    call = day.calls[Int(suspect)]
+    fit *= if day.resting == suspect {
+      rest.wind_chance()
+    } else {
+      sky.all_pulls.sum(pull => expectation(call, pull) * rest.minus(pull.vector()).wind_chance())
+    }
   }
 
+  fit
+}
+
+fn is_won(seed: Int, style: Style) -> Bool {
+  var game = Game.new(seed, style.role), dice = random.new(seed)
+  wanted = game.journey.wanted
   loop {
     calls = game.call(usual)
     pull = match style {
-      :careless | :shrewd | :honest => usual
-      :brazen => lie
-      :sly => if game.journey.log.days_left() == 1 { lie } else { Pull { east: 0, south: 1 } }
+      :careless | :sharp | :honest => usual
+      :brazen => if wanted == :westmere { west } else { north }
+      :cunning =>
+        Stray { flock: :you, wanted, caution: least_caution }.pull(game.journey.log, calls)
     }
 
     game.fly(calls, pull)
     if game.journey.is_over() { return game.journey.has_won(:you) }
-    _ = game.vote(
-      if style == :careless {
-        voting.computers[dice.below(5)]
-      } else {
-        prime_suspect(game.journey.log)
-      }
-    )
+
+    log = game.journey.log
+    vote: Flock = match style {
+      :careless => voting.computers[dice.below(5)]
+      :sharp =>
+        voting.computers.max_by(flock => fit_for_you(log, flock)) else panic("there are five")
+      :honest | :brazen | :cunning => prime_suspect(log)
+    }
+
+    _ = game.vote(vote)
   }
 }
 
-fn wins(style: Style, games: Size) -> Int {
-  List.filled_by(games, seed => is_won(seed, style)).count(won => won)
+fn wins_in_200(style: Style) -> Int {
+  List.filled_by(200, seed => is_won(seed, style)).count(won => won)
+}
+
+test "a loyal player can lose, and wins more often by reading the gaps" {
+  set_time_limit(120s)
+  careless = wins_in_200(:careless)
+  sharp = wins_in_200(:sharp)
+  expect 80 <= careless <= 130
+  expect careless + 20 <= sharp <= 170
+}
+
+test "a player who strays has to lie, and does best to choose when" {
+  set_time_limit(120s)
+  brazen = wins_in_200(:brazen)
+  expect wins_in_200(:honest) == 0
+  expect 40 <= brazen <= 100
+  expect wins_in_200(:cunning) >= brazen + 40
 }

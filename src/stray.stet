@@ -3,10 +3,9 @@ import ./course
 import ./logbook { Ballots, Day, Flock, Logbook, Pulls }
 import ./sky { Pull, Vector, WrongLake }
 import ./suspicion
-import ./voting { Computer }
 
-// `caution` is how many wingbeats it expects to lose, on each day to come, once it's found out.
-pub data Stray { flock: Computer, wanted: WrongLake, caution: F64 }
+// `caution` is how many wingbeats of damage it would give up to be sure of not being sent to rest.
+pub data Stray { flock: Flock, wanted: WrongLake, caution: F64 }
 
 // Its real pull, given today's calls. It doesn't know your real pull or the wind.
 pub fn Stray.pull(self, log: Logbook, calls: Pulls) -> Pull {
@@ -44,19 +43,25 @@ fn Stray.payoff(self, log: Logbook, calls: Pulls, pull: Pull) -> F64 {
   }
 
   weights = suspicion.weigh(log.days)
-  exposure = average_over_winds(pulled, drift => {
-    suspicion.share(
-      suspicion.updated(weights, Day { resting: log.resting(), calls, drift }),
-      @flock,
-    )
+  risk = average_over_winds(pulled, drift => {
+    @risk_of_rest(suspicion.updated(weights, Day { resting: log.resting(), calls, drift }))
   })
 
-  useful_waste = min(pull.waste(), max(course.slack(log) + safety_margin, 0))
-  F64(useful_waste) - @caution * F64(log.days_left() - 1) * exposure
+  needed = min(pull.waste(), max(course.slack(log) - last_day_damage, 0))
+  gain = F64(needed) + worth_of_extra_damage * F64(pull.waste() - needed)
+  gain - @caution * risk
 }
 
-// Once home is this far out of reach, more lies would only risk its cover.
-const safety_margin = 4
+// The slack that one outright lie on the last day can be counted on to use up. Once it's that near,
+// the stray does better to lie low, and let somebody else take the blame.
+const last_day_damage = 6
+const worth_of_extra_damage = 0.2
+
+// A rough chance of losing the next vote. The weights are squared, as votes gather on the leader.
+fn Stray.risk_of_rest(self, weights: suspicion.Weights) -> F64 {
+  own = weights[Int(@flock)].powi(2)
+  own / weights.sum(weight => weight.powi(2))
+}
 
 // No vote follows the last day, so all that matters then is the lake.
 fn Stray.landing_payoff(self, position: Vector) -> F64 {

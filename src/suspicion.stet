@@ -7,8 +7,12 @@ import ./sky { Pull, Vector }
 pub type Weights = [F64; logbook.flock_count]
 
 // What the flocks believe about how often a word is kept.
-const stray_honesty = 0.35
+const stray_honesty = 0.5
 const your_honesty_if_loyal = 0.95
+
+// You start with this much more weight than the others. Without it, a player who is the stray can
+// win too easily by lying outright every day.
+const distrust_of_newcomer = 1.5
 
 // The chance of each of `sky.all_pulls`, for a flock that made this call.
 fn habits(call: Pull, honesty: F64, appeal: fn(Pull) -> F64) -> List<F64> {
@@ -73,6 +77,7 @@ pub fn fit(day: Day, suspect: Flock) -> F64 {
 
 pub fn weigh(days: [Day]) -> Weights {
   var weights: Weights = [1.0; 6]
+  weights[Int(Flock.you)] = distrust_of_newcomer
   for day in days { weights = updated(weights, day) }
   weights
 }

@@ -39,7 +39,7 @@ fn is_biased_against(log: Logbook, voter: Computer, your_vote: Flock, suspect: F
 }
 
 // How much your accusation adds to a suspect's weight, if the flocks don't suspect you at all.
-const sway = 0.6
+const sway = 1.5
 
 fn score(log: Logbook, weights: Weights, voter: Computer, your_vote: Flock, suspect: Flock) -> F64 {
   var points = weights[Int(suspect)]
