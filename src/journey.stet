@@ -2,6 +2,7 @@
 import ./evidence
 import ./logbook { Ballots, Day, Flock, Logbook, Pulls }
 import ./sky { Lake, Pull, Wind, WrongLake }
+import ./view { View }
 
 // What really moved the palace on one day.
 pub data Secret { pulls: Pulls, wind: Wind }
@@ -76,8 +77,14 @@ pub fn Journey.has_won(self, flock: Flock) -> Bool {
   if flock == @stray { @landing() == @wanted } else { @landing() == :halcyon }
 }
 
-pub fn Journey.your_pulls(self) -> List<Pull> {
-  @secrets.map(secret => secret.pulls[Int(Flock.you)])
+fn Journey.your_pulls(self) -> List<Pull> { @secrets.map(secret => secret.pulls[Int(Flock.you)]) }
+
+pub fn Journey.view(self) -> View {
+  // You see your own pulls, and the stray's lake only if you're the stray.
+  claim result.log == @log and (result.wanted is none) == (@stray != :you)
+  claim every at, pull in result.your_pulls { pull == @secrets[at].pulls[Int(Flock.you)] }
+
+  View { log: @log, your_pulls: @your_pulls(), wanted: if @stray == :you { @wanted } else { none } }
 }
 
 // A day never rules out a suspect if there's any way for that suspect to have caused it.
@@ -91,6 +98,7 @@ pub proof fn possible_suspects_stay(day: Day, suspect: Flock, secret: Secret) {
 pub proof fn the_stray_is_never_cleared(journey: Journey) {
   claim not evidence.is_cleared(journey.log.days, journey.stray)
   claim not evidence.is_cleared_for_you(journey.log.days, journey.your_pulls(), journey.stray)
+  claim not journey.view().is_cleared(journey.stray)
 
   prove every at, day in journey.log.days {
     not evidence.rules_out(day, journey.stray, none)

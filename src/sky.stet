@@ -30,6 +30,14 @@ pub fn Vector.words(self) -> Text {
   if parts.is_empty() { "nothing" } else { parts.join(", ") }
 }
 
+// A letter for each wingbeat, as in "sse".
+pub fn Vector.letters(self) -> Text {
+  if self == still { return "hover" }
+  down = if @south > 0 { "s" } else { "n" }
+  across = if @east > 0 { "e" } else { "w" }
+  down.repeat(@south.abs()) + across.repeat(@east.abs())
+}
+
 // The wingbeats that a flock has each day.
 pub const max_beats = 3
 
@@ -54,13 +62,7 @@ pub fn Pull.vector(self) -> Vector { Vector { east: @east, south: @south } }
 // Home is to the south and east. This is how far a pull falls short of a full one toward it.
 pub fn Pull.waste(self) -> Int { max_beats - @east - @south }
 
-// A letter for each wingbeat, as in "sse".
-pub fn Pull.letters(self) -> Text {
-  if self == hover { return "hover" }
-  down = if @south > 0 { "s" } else { "n" }
-  across = if @east > 0 { "e" } else { "w" }
-  down.repeat(@south.abs()) + across.repeat(@east.abs())
-}
+pub fn Pull.letters(self) -> Text { @vector().letters() }
 
 // Reads the letters in any order. Opposite beats, as in "sn", are taken for a typing mistake.
 pub fn parse_pull(word: Str) -> Pull? {

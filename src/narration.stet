@@ -1,0 +1,154 @@
+// The words for each part of a day.
+import unicode
+import ./course
+import ./evidence
+import ./logbook { Ballots, Flock, Logbook, Pulls }
+import ./sky { Vector }
+import ./suspicion
+import ./view { View }
+import ./voting { Computer, Reason }
+
+// A table with left-aligned columns, set in from the margin.
+pub fn columns(rows: [List<Text>]) -> Text {
+  unicode.format_table(rows, []).lines().map(line => "  {line}").join("\n")
+}
+
+pub fn role(view: View) -> Text {
+  if view.wanted is some(lake) {
+    "YOU ARE THE STRAY. Bring the palace down on {lake.title}, and don't get caught."
+  } else {
+    "You are LOYAL. Find the stray, keep it resting, and reach Lake Halcyon."
+  }
+}
+
+pub fn morning(log: Logbook) -> Text {
+  slack = course.slack(log)
+  outlook = if slack >= 0 {
+    "with {slack.with_noun("wingbeat", "wingbeats")} to spare"
+  } else {
+    "out of reach unless the wind helps"
+  }
+
+  resting = match log.resting() {
+    none => "All six flocks are on the ropes."
+    some(:you) => "You rest today, and can only watch."
+    some(flock) => "{flock.title} rests today."
+  }
+
+  """
+    ======== Day {log.days.size + 1} of {logbook.day_count} ========
+    Lake Halcyon is {course.to_home(log).words()}, {outlook}.
+    {resting}
+    """
+}
+
+pub fn call_cells(calls: Pulls, resting: Flock?) -> List<Text> {
+  Flock.all.map(flock => if resting == flock { "(rests)" } else { calls[Int(flock)].letters() })
+}
+
+pub fn heading(corner: Text) -> List<Text> { [corner] + Flock.all.map(flock => "{flock.title}") }
+
+// Where a position is, from the point of view of somebody who hoped for Lake Halcyon.
+pub fn bearing(position: Vector) -> Text {
+  off = position.minus(sky.home)
+  if off == sky.still { "right over Lake Halcyon" } else { "{off.words()} of Lake Halcyon" }
+}
+
+pub fn calls(log: Logbook, called: Pulls) -> Text {
+  var text = columns([heading(""), ["Calls"] + call_cells(called, log.resting())])
+  if log.days_left() == 1 {
+    end = log.position().plus(logbook.total(called, log.resting()))
+    text.add("\nAs called, the palace ends up {bearing(end)}.")
+    text.add("\nMore than {sky.leeway} west or {sky.leeway} north, and another lake is nearer.")
+  }
+
+  text
+}
+
+// The latest day's drift, and what you can make of it.
+pub fn evening(view: View) -> Text {
+  at = view.log.days.size - 1
+  day = view.log.days[at]
+  lie = view.your_lie(at)
+  var rows: List<List<Text>> = [
+    ["Called", day.called().words()],
+    ["Drifted", day.drift.words()],
+    ["Gap", day.gap().words()],
+  ]
+
+  if lie != sky.still { rows.push(["Your lie", lie.words()]) }
+  "{columns(rows)}\n{if view.wanted is none { deduction(view, at) } else { cover(view, at) }}"
+}
+
+fn deduction(view: View, at: Int) -> Text {
+  day = view.log.days[at]
+  lie = view.your_lie(at)
+  gap = day.gap().minus(lie)
+  subject = if lie == sky.still { "That" } else { "The rest" }
+  if gap.beats_beyond_wind() == 0 { return "{subject} could be just the wind." }
+
+  needed = Flock.all.map(flock => {
+    if flock == :you { return "-" }
+    if evidence.rules_out(day, flock, view.your_pulls[at]) { return "can't be" }
+    day.calls[Int(flock)].vector().plus(gap).letters()
+  })
+
+  """
+    {subject} is more than wind. The stray lied, and really pulled about this:
+    {columns([heading(""), ["If it's"] + needed])}
+    """
+}
+
+// As the stray, you're shown how the others see it.
+fn cover(view: View, at: Int) -> Text {
+  verdict = if view.log.days[at].gap().beats_beyond_wind() == 0 {
+    "To the others, that gap could be just the wind."
+  } else {
+    "That gap is more than wind, and every neck turns."
+  }
+
+  weights = suspicion.weigh(view.log.days)
+  shares = Flock.all.map(flock => "{(100.0 * suspicion.share(weights, flock)).to_fixed(0)}%")
+  "{verdict}\n{columns([heading(""), ["Doubt"] + shares])}"
+}
+
+fn names(flocks: [Flock]) -> Text {
+  if flocks.is_empty() { "nobody" } else { flocks.map(flock => flock.title).join(", ") }
+}
+
+pub fn suspects(view: View) -> Text {
+  others = Flock.all.filter(flock => flock != :you)
+  cleared = names(others.filter(flock => view.is_cleared(flock)))
+  "Cleared: {cleared}.\nSuspects: {names(others.filter(flock => not view.is_cleared(flock)))}."
+}
+
+table remark(reason: Reason) -> Text {
+  :cornered           => "Honk! I... it was the wind, I tell you!"
+  :only_suspect       => "The drifts leave nobody else."
+  :bias(:stubborn)    => "I said so yesterday, and I say so again."
+  :bias(:grudging)    => "Vote against me, would you?"
+  :bias(:trusting)    => "If you say so, that's good enough for me."
+  :bias(:curious)     => "I want to see how we fly without that flock."
+  :persuaded          => "You may be on to something."
+  :quiet_rest(day)    => "Day {day} went smoothly without that flock."
+  :called_astray(day) => "Day {day}'s call was no way to get home."
+  :gap_fits(day)      => "Day {day}'s gap fits that call too well."
+  else                => "Just a feeling in my feathers."
+}
+
+// `log` is as it was when the ballots were cast.
+pub fn poll(log: Logbook, ballots: Ballots) -> Text {
+  your_vote = ballots[Int(Flock.you)]
+  var rows: List<List<Text>> = [["You", "-> {your_vote.title}"]]
+  for voter in voting.computers {
+    vote = ballots[Int(voter)]
+    reason = voting.reason(log, voter, your_vote, vote)
+    rows.push([voter.title, "-> {vote.title}", "\"{remark(reason)}\""])
+  }
+
+  chosen = logbook.elected(ballots)
+  count = logbook.votes_for(ballots, chosen)
+  is_tied = Flock.all.count(flock => logbook.votes_for(ballots, flock) == count) > 1
+  tie = if is_tied { " A tie goes to the first one named." } else { "" }
+  "{columns(rows)}\n{chosen.title} must rest, with {count} of {ballots.size} votes.{tie}"
+}

@@ -1,0 +1,54 @@
+import ./logbook { Day }
+import ./sky { Lake, Pull }
+
+const south = Pull { east: 0, south: 3 }
+const east = Pull { east: 3, south: 0 }
+const west = Pull { east: -3, south: 0 }
+
+// Everybody calls south but Snow, who calls east. Canada rests.
+fn view_of(your_pull: Pull, across: Int, down: Int) -> View {
+  called = [south, south, south, south, south, east]
+  drift = logbook.total(called, :canada).plus(Vector { east: across, south: down })
+  log = Logbook { days: [Day { resting: :canada, calls: called, drift }] }
+  View { log, your_pulls: [your_pull], wanted: none }
+}
+
+test "after a lie, you're shown what each flock would have had to pull" {
+  view = view_of(south, -3, -2)
+  expect evening(view).lines() == [
+    "  Called   3 east, 12 south",
+    "  Drifted  10 south",
+    "  Gap      3 west, 2 north",
+    "That is more than wind. The stray lied, and really pulled about this:",
+    "           You  Barnacle  Canada    Greylag  Pinkfoot  Snow",
+    "  If it's  -    swww      can't be  swww     swww      nn",
+  ]
+
+  expect suspects(view) == "Cleared: Canada.\nSuspects: Barnacle, Greylag, Pinkfoot, Snow."
+}
+
+test "your own lie isn't blamed on the stray" {
+  view = view_of(west, -3, -2)
+  expect evening(view).ends_with("Your lie  3 west, 3 north\nThe rest could be just the wind.")
+  expect suspects(view).starts_with("Cleared: nobody.")
+}
+
+test "as the stray, you're shown how much each flock is doubted" {
+  view = View { ..view_of(west, -3, -3), wanted: Lake.westmere }
+  expect evening(view).contains("every neck turns") and evening(view).contains("Doubt")
+  expect role(view).contains("Westmere")
+}
+
+test "the morning gives the way home and the slack" {
+  expect morning(Logbook {}).lines() == [
+    "======== Day 1 of 7 ========",
+    "Lake Halcyon is 42 east, 66 south, with 20 wingbeats to spare.",
+    "All six flocks are on the ropes.",
+  ]
+}
+
+test "a poll shows every ballot, and explains a tie" {
+  text = poll(view_of(south, 0, 0).log, [:canada, :snow, :snow, :canada, :you, :you])
+  expect text.lines().size == 7
+  expect text.ends_with("Canada must rest, with 2 of 6 votes. A tie goes to the first one named.")
+}

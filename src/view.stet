@@ -1,0 +1,21 @@
+// All that you know during a flight. What's printed before the ending is made from this alone.
+import ./evidence
+import ./logbook { Flock, Logbook }
+import ./sky { Pull, Vector, WrongLake }
+
+// `wanted` is none unless you're the stray.
+pub data View { log: Logbook, your_pulls: List<Pull>, wanted: WrongLake? }
+  where your_pulls.size == log.days.size
+
+// If you're the stray, what matters is what the others can rule out.
+pub fn View.is_cleared(self, suspect: Flock) -> Bool {
+  if @wanted is not none { return evidence.is_cleared(@log.days, suspect) }
+  suspect != :you and evidence.is_cleared_for_you(@log.days, @your_pulls, suspect)
+}
+
+// What you added to the gap on the day at this index, by breaking your word.
+pub fn View.your_lie(self, at: Int) -> Vector {
+  day = @log.days[at]
+  if day.resting == :you { return sky.still }
+  @your_pulls[at].vector().minus(day.calls[Int(Flock.you)].vector())
+}
