@@ -30,6 +30,11 @@ pub fn Vector.words(self) -> Text {
   if parts.is_empty() { "nothing" } else { parts.join(", ") }
 }
 
+// A short form, such as "9s 2w".
+pub fn Vector.figures(self) -> Text {
+  "{@south.abs()}{if @south < 0 { "n" } else { "s" }} {@east.abs()}{if @east < 0 { "w" } else { "e" }}"
+}
+
 // A letter for each wingbeat, as in "sse".
 pub fn Vector.letters(self) -> Text {
   if self == still { return "hover" }

@@ -1,0 +1,51 @@
+import ./sky { Lake, Pull, Wind, WrongLake }
+
+const usual = Pull { east: 1, south: 2 }
+const south = Pull { east: 0, south: 3 }
+const west = Pull { east: -3, south: 0 }
+const calm = Wind { east: 0, south: 0 }
+
+// Snow lies on the first day, and you lie on the second, while Canada rests.
+fn two_days() -> Journey {
+  var journey = Journey.new(:snow, :westmere)
+  journey.fly([usual; 6], usual, west, Wind { east: 1, south: -1 })
+  journey.record_poll([:canada, :canada, :you, :snow, :canada, :canada])
+  journey.fly([usual; 6], south, usual, calm)
+  journey
+}
+
+test "the log shows your own lie, and not the stray's" {
+  expect log(two_days().view()).lines() == [
+    "  Day   You      Barnacle  Canada   Greylag  Pinkfoot  Snow    Gap",
+    "  1     sse      sse       sse      sse      sse       sse     3 west, 3 north",
+    "  vote  canada   canada    you      snow     canada    canada",
+    "  2     sse>sss  sse       (rests)  sse      sse       sse     1 west, 1 south",
+    "Cleared: nobody.",
+    "Suspects: Barnacle, Canada, Greylag, Pinkfoot, Snow.",
+  ]
+}
+
+test "the ending shows every pull and wind, and names the stray" {
+  expect true_log(two_days()).lines() == [
+    "  Day  You      Barnacle  Canada   Greylag  Pinkfoot  Snow     Wind  Drift",
+    "  1    sse      sse       sse      sse      sse       sse>WWW  ne    9s 3e",
+    "  2    sse>SSS  sse       (rests)  sse      sse       sse      calm  11s 4e",
+  ]
+
+  expect ending(two_days()).ends_with("was Snow, longing for Westmere.\nThe flight is abandoned.")
+}
+
+fn verdict_after(pull: Pull, stray: Flock, wanted: WrongLake) -> Text {
+  var journey = Journey.new(stray, wanted)
+  loop {
+    journey.fly([pull; 6], pull, pull, calm)
+    if journey.is_over() { return verdict(journey) }
+    journey.record_poll([Flock.canada; 6])
+  }
+}
+
+expect verdict_after(usual, :snow, :westmere) == "YOU WIN. The palace is home."
+expect verdict_after(usual, :you, :westmere) == "YOU LOSE. The palace is home, in spite of you."
+expect verdict_after(south, :snow, :westmere) == "YOU LOSE. Snow is already paddling in it."
+expect verdict_after(south, :you, :westmere).starts_with("YOU WIN")
+expect verdict_after(south, each(Flock.you, Flock.snow), :northwater).starts_with("EVERYBODY LOSES")
