@@ -1,0 +1,104 @@
+// Plays one game at the terminal, a whole line at a time.
+import io
+import ./chart
+import ./game { Game }
+import ./narration
+import ./replies { Mistake }
+import ./review
+import ./sky { Pull }
+import ./view { View }
+import ./voting
+
+const rules: [u8] = embed "rules.txt"
+const usual_call = Pull { east: 1, south: 2 }
+
+// The player typed quit, or the input ended.
+type Quit {}
+
+pub fn play(take dealt: Game) {
+  var game = dealt, input = io.stdin()
+  Console.print(
+    "{help()}\n\n{chart.draw(game.journey.log)}\n\n{narration.role(game.journey.view())}"
+  )
+  play_days(edit game, edit input) catch Quit(_) {}
+  Console.print("\n{review.ending(game.journey)}")
+}
+
+fn help() -> Text {
+  tempers = voting.computers.map(flock => "  {flock.title} {voting.bias_of(flock).description}.")
+  "{rules.utf8_lossy()}\nThe other flocks, who are a little wary of a newcomer like you:\n{tempers.join("\n")}"
+}
+
+fn play_days(edit game: Game, edit input: io.Reader) {
+  loop {
+    fly(edit game, edit input)
+    if game.journey.is_over() { return }
+    hold_poll(edit game, edit input)
+  }
+}
+
+fn fly(edit game: Game, edit input: io.Reader) {
+  view = game.journey.view()
+  is_resting = view.log.resting() == :you
+  Console.print("\n{narration.morning(view.log)}")
+
+  call = if is_resting {
+    sky.hover
+  } else {
+    ask_pull(edit input, view, "What do you call?", usual_call)
+  }
+
+  calls = game.call(call)
+  Console.print(narration.calls(view.log, calls))
+
+  pull = if is_resting {
+    sky.hover
+  } else {
+    ask_pull(edit input, view, "What do you really pull, in secret?", call)
+  }
+
+  game.fly(calls, pull)
+  Console.print(narration.evening(game.journey.view()))
+}
+
+fn hold_poll(edit game: Game, edit input: io.Reader) {
+  view = game.journey.view()
+  Console.print(narration.suspects(view))
+  vote =
+    ask(edit input, view, "Who must rest tomorrow? (b, c, g, p or s)", reply => replies.vote(reply))
+  Console.print(narration.poll(view.log, game.vote(vote)))
+}
+
+fn ask_pull(edit input: io.Reader, view: View, question: Str, suggestion: Pull) -> Pull {
+  ask(
+    edit input,
+    view,
+    "{question} (Enter for {suggestion.letters()})",
+    reply => replies.pull(reply, suggestion),
+  )
+}
+
+// Asks until it gets an answer, and carries out any commands meanwhile.
+fn ask<T: Plain>(
+  edit input: io.Reader,
+  view: View,
+  question: Str,
+  parse: fn(Str) -> T fails Mistake,
+) -> T {
+  loop {
+    Console.print("> {question}")
+    reply = replies.tidy(input.read_line() else fail Quit {})
+    match replies.command(reply) {
+      some(:help) => Console.print("{help()}\n\n{narration.role(view)}")
+      some(:map) => Console.print(chart.draw(view.log))
+      some(:log) => Console.print(review.log(view))
+      some(:quit) => fail Quit {}
+      none => {
+        return parse(reply) catch mistake {
+          Console.print(mistake.advice)
+          continue
+        }
+      }
+    }
+  }
+}
