@@ -6,7 +6,8 @@ import ./logbook { Ballots, Flock, Logbook, Pulls }
 import ./sky { Vector }
 import ./suspicion
 import ./view { View }
-import ./voting { Computer, Reason }
+import ./voices
+import ./voting
 
 // A table with left-aligned columns, set in from the margin.
 pub fn columns(rows: [List<Text>]) -> Text {
@@ -122,20 +123,6 @@ pub fn suspects(view: View) -> Text {
   "Cleared: {cleared}.\nSuspects: {names(others.filter(flock => not view.is_cleared(flock)))}."
 }
 
-table remark(reason: Reason) -> Text {
-  :cornered           => "Honk! I... it was the wind, I tell you!"
-  :only_suspect       => "The drifts leave nobody else."
-  :bias(:stubborn)    => "I said so yesterday, and I say so again."
-  :bias(:grudging)    => "Vote against me, would you?"
-  :bias(:trusting)    => "If you say so, that's good enough for me."
-  :bias(:curious)     => "I want to see how we fly without that flock."
-  :persuaded          => "You may be on to something."
-  :quiet_rest(day)    => "Day {day} went smoothly without that flock."
-  :called_astray(day) => "Day {day}'s call was no way to get home."
-  :gap_fits(day)      => "Day {day}'s gap fits that call too well."
-  else                => "Just a feeling in my feathers."
-}
-
 // `log` is as it was when the ballots were cast.
 pub fn poll(log: Logbook, ballots: Ballots) -> Text {
   your_vote = ballots[Int(Flock.you)]
@@ -143,7 +130,7 @@ pub fn poll(log: Logbook, ballots: Ballots) -> Text {
   for voter in voting.computers {
     vote = ballots[Int(voter)]
     reason = voting.reason(log, voter, your_vote, vote)
-    rows.push([voter.title, "-> {vote.title}", "\"{remark(reason)}\""])
+    rows.push([voter.title, "-> {vote.title}", "\"{voices.remark(voter, reason)}\""])
   }
 
   chosen = logbook.elected(ballots)

@@ -88,6 +88,7 @@ pub type Reason =
   | quiet_rest(day: Int)
   | called_astray(day: Int)
   | gap_fits(day: Int)
+  | newcomer
   | hunch
 
 // The grounds that a flock gives for a vote. They're worked out the same way for the stray.
@@ -112,12 +113,12 @@ pub fn reason(log: Logbook, voter: Computer, your_vote: Flock, vote: Flock) -> R
     }
   }
 
-  if vote == your_vote { :persuaded } else { :hunch }
+  if vote == your_vote { :persuaded } else if vote == :you { :newcomer } else { :hunch }
 }
 
 // The day that points most clearly to the suspect, if any points there more than chance would.
 fn worst_day(log: Logbook, suspect: Flock) -> Int? {
-  shares = log.days.map(day => suspicion.share(suspicion.weigh([day]), suspect))
+  shares = log.days.map(day => suspicion.share(suspicion.updated([1.0; 6], day), suspect))
   at = try shares.find_max_by(share => share)
   if shares[at] > 1.25 / F64(logbook.flock_count) { at } else { none }
 }

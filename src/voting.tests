@@ -49,3 +49,8 @@ test "a flock names the day that points to its suspect" {
   rough = Logbook { days: [day_with_gap(none, -2, 0), day_with_gap(:canada, -1, -1)] }
   expect reason(rough, :greylag, :canada, :snow) == :gap_fits(1)
 }
+
+test "wariness of you isn't passed off as evidence" {
+  log = Logbook { days: [day_with_gap(none, 0, 0)] }
+  expect reason(log, :canada, :canada, :you) == :newcomer
+}
