@@ -16,8 +16,21 @@ fn mark_at(place: Vector, text: Text) -> Mark {
   Mark { row: row_of(place.south), column: place.east, text }
 }
 
+// These are only decoration, and lie clear of the usual track.
+const landmarks: List<Mark> = [
+  Mark { row: -11, column: 38, text: `/\      /\` },
+  Mark { row: -10, column: 34, text: `/\ /  \ /\ /  \` },
+  Mark { row: -9, column: 33, text: `/  /    \  /    \` },
+  Mark { row: -6, column: 46, text: ".--." },
+  Mark { row: -5, column: 43, text: ".-(    )." },
+  Mark { row: -4, column: 42, text: "(____.____)" },
+  Mark { row: -3, column: 2, text: "^ ^^" },
+  Mark { row: -2, column: 0, text: "^^ ^ ^^" },
+  Mark { row: -1, column: 1, text: "^ ^^^ ^ ^" },
+]
+
 fn scenery() -> List<Mark> {
-  var marks = List<Mark>()
+  var marks = copy landmarks
   for row in 0..=row_of(sky.home.south) + 1 {
     marks.push(Mark { row, column: sky.home.east - sky.leeway, text: ".".repeat(3 * sky.leeway) })
   }

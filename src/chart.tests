@@ -16,7 +16,8 @@ test "the dots cover the places from which the palace lands on Lake Halcyon" {
 
 test "the track runs from the start to the palace" {
   lines = draw(flight([Vector { east: 7, south: 11 }, Vector { east: 6, south: 9 }])).lines()
-  expect lines[..5] == ["  | +", "  |", "  |", "  |        1", "  |              @"]
+  expect lines[..5].map(line => line.first_bytes(30).trim_end())
+    == ["  | +", "  |", "  |", "  |        1", "  |              @"]
 }
 
 type Leagues = Int where -19 <= it <= 19

@@ -1,7 +1,6 @@
 // The words for each part of a day.
 import unicode
 import ./course
-import ./evidence
 import ./logbook { Ballots, Flock, Logbook, Pulls }
 import ./sky { Vector }
 import ./suspicion
@@ -90,13 +89,18 @@ fn deduction(view: View, at: Int) -> Text {
 
   needed = Flock.all.map(flock => {
     if flock == :you { return "-" }
-    if evidence.rules_out(day, flock, view.your_pulls[at]) { return "can't be" }
+    if view.is_cleared(flock) { return "cleared" }
     day.calls[Int(flock)].vector().plus(gap).letters()
   })
 
+  is_stretch = voting.computers.any(flock => {
+    not view.is_cleared(flock) and day.calls[Int(flock)].vector().plus(gap).beats() > sky.max_beats
+  })
+
+  caveat = if is_stretch { "\n  (Past three beats, the wind must have helped.)" } else { "" }
   """
-    {subject} is more than wind. The stray lied, and really pulled about this:
-    {columns([heading(""), ["If it's"] + needed])}
+    {subject} is more than wind. Somebody lied! What would each have had to pull?
+    {columns([heading(""), ["Needs"] + needed])}{caveat}
     """
 }
 

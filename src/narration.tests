@@ -19,9 +19,10 @@ test "after a lie, you're shown what each flock would have had to pull" {
     "  Called   3 east, 12 south",
     "  Drifted  10 south",
     "  Gap      3 west, 2 north",
-    "That is more than wind. The stray lied, and really pulled about this:",
-    "           You  Barnacle  Canada    Greylag  Pinkfoot  Snow",
-    "  If it's  -    swww      can't be  swww     swww      nn",
+    "That is more than wind. Somebody lied! What would each have had to pull?",
+    "         You  Barnacle  Canada   Greylag  Pinkfoot  Snow",
+    "  Needs  -    swww      cleared  swww     swww      nn",
+    "  (Past three beats, the wind must have helped.)",
   ]
 
   expect suspects(view) == "Cleared: Canada.\nSuspects: Barnacle, Greylag, Pinkfoot, Snow."

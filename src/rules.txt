@@ -1,17 +1,18 @@
 THE GOOSE WHO STRAYED
 
-Six flocks tow a palace south to Lake Halcyon. One secretly longs for Westmere or Northwater.
-After seven days, the palace comes down on whichever lake is nearest.
+Six flocks tow a palace south to Lake Halcyon, but one of them secretly longs
+for Westmere or Northwater. After seven days, it lands on the nearest lake.
 
 Each day:
-  1. CALL a pull of up to three wingbeats: sse is two south and one east. Any three beats of
-     south and east are a full day's work. The others fill in around you to hold the course.
-  2. PULL in secret. Only the stray and you can pull other than as called.
-  3. WATCH the drift: the sum of the real pulls, plus a wind of at most one beat each way.
-     If the gap between calls and drift is more than that, somebody lied.
-  4. VOTE for a flock to rest tomorrow. A resting flock can do no harm. You speak first.
+  CALL   a pull of up to three wingbeats: sse is two south and one east. The
+         others fill in around you. Any three of s and e are a full day's work.
+  PULL   in secret. Only the stray and you can break your word.
+  WATCH  the drift: the sum of the real pulls, plus a wind of at most one beat
+         on each axis. A bigger gap between calls and drift means a lie.
+  VOTE   for a flock to rest tomorrow, where it can do no harm. You go first.
 
-Every beat that's lost uses up one of the beats to spare. A flock is cleared when no pull of its
-own could have made a gap. But beware: a clever stray flies true while an innocent flock rests.
+Each beat that a lie costs is one less to spare. A flock is cleared when no
+pull of its own could have made a gap. But beware: a clever stray flies true
+while an innocent flock rests, and saves its worst for the last day.
 
 At any question, you can type help, map, log or quit.
