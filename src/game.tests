@@ -37,6 +37,16 @@ test "the rules hold through a whole game, whatever you do" (
   }
 }
 
+test "the first calls and wind are the same whoever the stray is" (seed: Int, call: Pull) {
+  var first = Game.new(seed, :loyal), second = Game.new(seed, :stray)
+  calls = first.call(call)
+  expect second.call(call) == calls
+
+  first.fly(calls, call)
+  second.fly(calls, call)
+  expect first.journey.secrets[0].wind == second.journey.secrets[0].wind
+}
+
 test "every flock and both lakes get dealt" {
   deals = List
     .filled_by(200, seed => Game.new(seed, none).journey)

@@ -51,6 +51,8 @@ pub fn Journey.fly(edit self, calls: Pulls, your_pull: Pull, stray_pull: Pull, w
     and secret.wind == wind
     and secret.pulls[Int(Flock.you)] == your_pull
     and (@stray == :you or secret.pulls[Int(@stray)] == stray_pull)
+  claim @secrets[..old @secrets.size] == old @secrets
+  claim @log.days[..old @log.days.size] == old @log.days
   claim @log.position().minus(old @log.position()) == @log.days[@log.days.size - 1].drift
 
   resting = @log.resting()
@@ -64,6 +66,12 @@ pub fn Journey.fly(edit self, calls: Pulls, your_pull: Pull, stray_pull: Pull, w
 
 pub fn Journey.record_poll(edit self, ballots: Ballots) {
   require not @is_time_to_fly(), not @is_over()
+
+  // A vote doesn't move the palace, and nobody has more votes than the flock that it sends to rest.
+  claim @log.days == old @log.days and @secrets == old @secrets
+  claim @log.resting() is some(chosen) and every other: Flock {
+    ballots.count(named => named == other) <= ballots.count(named => named == chosen)
+  }
 
   @log.polls.push(ballots)
 }

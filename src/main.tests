@@ -1,5 +1,6 @@
 // These tests run the real main on a simulated machine.
 import server/scenarios { becomes_true, run_command, start_command }
+import ./sky
 
 fn with_tool(scene: fn()) { scenarios.run(main, autostart: false, scene) }
 
@@ -58,5 +59,39 @@ test "a question is shown before the game waits for its answer" with scenarios {
 test "a wrong option is refused" with scenarios {
   with_tool(() => {
     expect run_command(each("--role swan", "--seed x", "extra")).exit_code == 2
+  })
+}
+
+// The east and south in a cell of the ending's table, such as "sse", "sse>WWW" or "calm".
+fn beats_in(cell: Str) -> (Int, Int) {
+  real = (cell.cut('>').1 else cell).lower_ascii()
+  if real is "(rests)" | "hover" | "calm" { return (0, 0) }
+  (real.count("e") - real.count("w"), real.count("s") - real.count("n"))
+}
+
+fn in_words(east: Int, south: Int) -> Text { sky.Vector { east, south }.words() }
+
+test "the pulls and winds in the ending add up to the drifts that were shown" with scenarios {
+  with_tool(() => {
+    role = each("loyal", "stray")
+    output =
+      run_command("--seed {each(0..10)} --role {role}", input: "see\nnw\ng\n" + whole_game()).stdout
+    shown = output.lines().filter_map(line => line.strip_prefix("  Drifted")?.trim())
+    revealed = from_ending(output).lines().filter(line => line.size > 2 and line[2].is_digit())
+    expect shown.size == 7 and revealed.size == 7
+
+    var all_east = 0, all_south = 0
+    for at, row in revealed {
+      beats = row.words().list()[1..8].map(cell => beats_in(cell))
+      east = beats.sum(pair => pair.0)
+      south = beats.sum(pair => pair.1)
+      expect shown[at] == in_words(east, south)
+      all_east += east
+      all_south += south
+    }
+
+    expect output.contains(
+      "The flight ends {in_words(all_east - 42, all_south - 66)} of Lake Halcyon"
+    )
   })
 }

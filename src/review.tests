@@ -25,6 +25,14 @@ test "the log shows your own lie, and not the stray's" {
   ]
 }
 
+test "two strays that make the same drift look the same until the ending" {
+  var first = Journey.new(:snow, :westmere), second = Journey.new(:canada, :northwater)
+  first.fly([usual; 6], usual, Pull { east: -1, south: 1 }, calm)
+  second.fly([usual; 6], usual, Pull { east: 0, south: 0 }, Wind { east: -1, south: 1 })
+  expect first.view() == second.view()
+  expect ending(first) != ending(second)
+}
+
 test "the ending shows every pull and wind, and names the stray" {
   expect true_log(two_days()).lines() == [
     "  Day  You      Barnacle  Canada   Greylag  Pinkfoot  Snow     Wind  Drift",
