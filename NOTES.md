@@ -15,3 +15,19 @@
 4. The flock that rests is one that got the most votes.
 5. Nothing gives a secret away before the ending, and the ending shows every pull as it was made.
 6. A typing mistake never costs me a turn.
+
+## Other rules
+- The first day has no resting flock, and the last has no vote. A flock may rest many days running.
+- A resting flock neither calls nor pulls, but it votes. Nobody may vote for their own flock.
+- You vote first, in the open. A tie goes to the flock that was named first.
+- A tie for the nearest lake goes to Lake Halcyon, and otherwise to the lake that the stray wants.
+- If the palace lands on the lake that neither side wanted, everybody loses.
+- On each axis, the wind is calm half the time, and one beat either way a quarter of the time each.
+- If you're loyal, the cleared list uses your own real pulls, so it can be ahead of the other
+  flocks'. If you're the stray, it's theirs, and you're also shown how much each flock is doubted.
+- The flocks start out half again as suspicious of you as of one another, whichever side you're on.
+- A computer stray calls as a loyal flock would. It votes as one would too, unless another vote would
+  save it from resting. How boldly it lies varies from game to game.
+- Enter takes the suggested pull, but a vote has to be typed. Capitals don't matter.
+- Quitting, or the end of input, reveals the pulls so far and the stray, and exits with 0.
+- The seed is shown only at the end, since it gives the deal away.
