@@ -32,7 +32,7 @@ lie when somebody else's call fits the gap, and fly true while they rest.
 - A day never clears a suspect who could have caused its drift. So the real stray is never cleared,
   for you or for the others, even if you lie.
 - No flock got more votes than the one that rests.
-- No lake is nearer to a position than the one that's chosen for landing from there.
+- The lake that's chosen for a landing is the nearest one.
 
 ## What's only tested
 - That a suspect *is* cleared whenever the drifts rule it out, against a search of every pull.
