@@ -39,8 +39,9 @@ lie when somebody else's call fits the gap, and fly true while they rest.
 - All that's typed and printed: a mistake costs no turn, your log hides the stray's pulls, and the
   ending's pulls and winds add up to the drifts that you were shown.
 - The calls, the weighing of suspects, the stray's lies, tie-breaks and who wins.
-- The balance, over 200 games for each style. A loyal player wins about 60% by voting at random and
-  80% by reading the gaps. A stray wins about 45% by lying every day and 75% by choosing when.
+- The balance, with scripted players who always call `sse`. A loyal player wins about 45% by voting
+  at random and 76% by reading the gaps. A stray wins about 41% by lying every day and 72% by
+  choosing when. That's over seeds 0 to 19,999. The tests hold the first 500 to within four points.
 
 ## The code
 src/logbook.stet is what everybody knows, and src/journey.stet adds the secrets. evidence, suspicion

@@ -13,13 +13,18 @@ pub type Role = loyal | stray
 // them doesn't depend on the secrets.
 pub type Game { pub readonly journey: Journey, caution: F64, weather: Rng, lots: Rng }
 
+// Each of these draws from a different one of the seed's generators.
+type Stream = deal | weather | lots
+
+fn generator(seed: Int, stream: Stream) -> Rng { random.stream(seed, Int(stream)) }
+
 // Each game's stray has a temper from this range, so that you can't count on one style of lying.
 const least_caution = 12.0
 const most_caution = 24.0
 
 // With no role given, you're as likely to be the stray as any other flock.
 pub fn Game.new(seed: Int, role: Role?) -> Game {
-  var dealer = random.stream(seed, 0)
+  var dealer = generator(seed, :deal)
   is_you = dealer.below(logbook.flock_count) == 0
   computer = voting.computers[dealer.below(voting.computers.size)]
   wanted: WrongLake = if dealer.chance(0.5) { Lake.westmere } else { Lake.northwater }
@@ -27,8 +32,8 @@ pub fn Game.new(seed: Int, role: Role?) -> Game {
   Game {
     journey: Journey.new(if are_you_stray { :you } else { computer }, wanted),
     caution: least_caution + dealer.float() * (most_caution - least_caution),
-    weather: random.stream(seed, 1),
-    lots: random.stream(seed, 2),
+    weather: generator(seed, :weather),
+    lots: generator(seed, :lots),
   }
 }
 

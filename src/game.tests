@@ -95,8 +95,9 @@ fn fit_for_you(log: Logbook, suspect: Flock) -> F64 {
   fit
 }
 
-fn is_won(seed: Int, style: Style) -> Bool {
-  var game = Game.new(seed, style.role), dice = random.new(seed)
+fn played(seed: Int, style: Style) -> Journey {
+  // The dice need a stream that the game doesn't use. `random.new(seed)` would be the dealer's.
+  var game = Game.new(seed, style.role), dice = random.stream(seed, Stream.all.size)
   wanted = game.journey.wanted
   loop {
     calls = game.call(usual)
@@ -108,7 +109,7 @@ fn is_won(seed: Int, style: Style) -> Bool {
     }
 
     game.fly(calls, pull)
-    if game.journey.is_over() { return game.journey.has_won(:you) }
+    if game.journey.is_over() { return game.journey }
 
     log = game.journey.log
     vote: Flock = match style {
@@ -122,22 +123,35 @@ fn is_won(seed: Int, style: Style) -> Bool {
   }
 }
 
-fn wins_in_200(style: Style) -> Int {
-  List.filled_by(200, seed => is_won(seed, style)).count(won => won)
+fn games(style: Style, count: Size) -> List<Journey> {
+  List.filled_by(count, seed => played(seed, style))
+}
+
+fn wins(journeys: [Journey]) -> Int { journeys.count(journey => journey.has_won(:you)) }
+
+// README.md's figures come from 20,000 games. These tests play 500, for which four points are
+// about two standard errors.
+fn wins_about(percent: Int, journeys: [Journey]) -> Bool {
+  (100 * wins(journeys) - percent * journeys.size).abs() <= 4 * journeys.size
 }
 
 test "a loyal player can lose, and wins more often by reading the gaps" {
-  set_time_limit(120s)
-  careless = wins_in_200(:careless)
-  sharp = wins_in_200(:sharp)
-  expect 80 <= careless <= 130
-  expect careless + 20 <= sharp <= 170
+  set_time_limit(240s)
+  careless = games(:careless, 500)
+  sharp = games(:sharp, 500)
+  expect wins_about(45, careless)
+  expect wins_about(76, sharp)
+
+  // A vote that's really random names the stray one time in five, on every day.
+  for at in 0..6 {
+    hits = careless.count(journey => journey.log.polls[at][Int(Flock.you)] == journey.stray)
+    expect 70 <= hits <= 130
+  }
 }
 
 test "a player who strays has to lie, and does best to choose when" {
-  set_time_limit(120s)
-  brazen = wins_in_200(:brazen)
-  expect wins_in_200(:honest) == 0
-  expect 40 <= brazen <= 100
-  expect wins_in_200(:cunning) >= brazen + 40
+  set_time_limit(240s)
+  expect wins(games(:honest, 200)) == 0
+  expect wins_about(41, games(:brazen, 500))
+  expect wins_about(72, games(:cunning, 500))
 }
