@@ -27,6 +27,8 @@ pub fn rules_out(day: Day, suspect: Flock, your_pull: Pull?) -> Bool {
 
 // Whether the logbook alone clears the suspect, so that every flock knows it.
 pub fn is_cleared(days: [Day], suspect: Flock) -> Bool {
+  claim result == any day in days { rules_out(day, suspect, none) }
+
   days.any(day => rules_out(day, suspect, none))
 }
 

@@ -5,13 +5,17 @@ import ./journey { Journey }
 import ./logbook { Ballots, Flock, Pulls }
 import ./sky { Lake, Pull, Wind, WrongLake }
 import ./stray { Stray }
+import ./view { View }
 import ./voting
 
 pub type Role = loyal | stray
 
+// The journey is private, and only `end` gives it out. A game can't be copied, so nobody can end a
+// copy to peek, and then play on.
+//
 // The weather and the lots for the calls have generators of their own, so that what you see of
 // them doesn't depend on the secrets.
-pub type Game { pub readonly journey: Journey, caution: F64, weather: Rng, lots: Rng }
+pub unique type Game { journey: Journey, caution: F64, weather: Rng, lots: Rng }
 
 // Each of these draws from a different one of the seed's generators.
 type Stream = deal | weather | lots
@@ -36,6 +40,13 @@ pub fn Game.new(seed: Int, role: Role?) -> Game {
     lots: generator(seed, :lots),
   }
 }
+
+pub fn Game.view(self) -> View { @journey.view() }
+
+pub fn Game.is_over(self) -> Bool { @journey.is_over() }
+
+// Gives up the game, whether or not it's over, in return for its secrets.
+pub fn Game.end(take self) -> Journey { @journey }
 
 fn Game.computer_stray(self) -> Stray? {
   if @journey.stray == :you { return none }
@@ -77,4 +88,33 @@ pub fn Game.vote(edit self, your_vote: Flock) -> Ballots {
   if @computer_stray() is some(traitor) { ballots[Int(traitor.flock)] = traitor.vote(ballots) }
   @journey.record_poll(ballots)
   ballots
+}
+
+// Two games look the same to you if they agree on the logbook, your own pulls and your side. It
+// makes no difference which computer flock strays, where to, how it pulled or what the wind was.
+pub proof fn the_view_keeps_secrets(first: Game, second: Game) {
+  require first.journey.log == second.journey.log
+  require every at, secret in first.journey.secrets {
+    secret.pulls[Int(Flock.you)] == second.journey.secrets[at].pulls[Int(Flock.you)]
+  }
+
+  require (first.journey.stray == :you) == (second.journey.stray == :you)
+  require first.journey.stray != :you or first.journey.wanted == second.journey.wanted
+
+  claim first.view() == second.view()
+}
+
+// The calls follow from the logbook, your call and the lots, whatever the secrets are. Nothing
+// calls this. It's a proof about two runs.
+pub fn the_calls_keep_secrets(
+  edit first: Game,
+  edit second: Game,
+  your_call: Pull,
+) -> ProofOnly<Bool> {
+  claim result
+
+  spec are_alike = first.journey.log == second.journey.log and identical(first.lots, second.lots)
+  first_calls = first.call(your_call)
+  second_calls = second.call(your_call)
+  proof_only(not are_alike or (first_calls == second_calls and identical(first.lots, second.lots)))
 }

@@ -47,6 +47,21 @@ test "the first calls and wind are the same whoever the stray is" (seed: Int, ca
   expect first.journey.secrets[0].wind == second.journey.secrets[0].wind
 }
 
+// If either shared the dealer's stream, the first winds or calls would hint at the deal.
+test "no draw of the weather or the lots rules out a deal" {
+  is_weather = each(true, false)
+  var seen = Set<(Flock, Lake, Int, Int)>()
+  for seed in 0..2000 {
+    game = Game.new(seed, none)
+    var rng = if is_weather { copy game.weather } else { copy game.lots }
+    for at in 0..5 {
+      seen.add((game.journey.stray, game.journey.wanted, at, rng.below(4)))
+    }
+  }
+
+  expect seen.size == 6 * 2 * 5 * 4
+}
+
 test "every flock and both lakes get dealt" {
   deals = List
     .filled_by(200, seed => Game.new(seed, none).journey)

@@ -103,6 +103,43 @@ pub proof fn possible_suspects_stay(day: Day, suspect: Flock, secret: Secret) {
   claim not evidence.rules_out(day, suspect, secret.pulls[Int(Flock.you)])
 }
 
+// And it rules out all the others: a suspect that stays really could have caused the drift.
+pub proof fn remaining_suspects_are_possible(day: Day, suspect: Flock, your_pull: Pull?) {
+  require not evidence.rules_out(day, suspect, your_pull)
+
+  claim any secret: Secret {
+    explains(secret, day, suspect)
+      and (your_pull is none or your_pull == secret.pulls[Int(Flock.you)])
+  }
+
+  spec guess = best_guess(day, suspect, your_pull)
+  prove explains(guess, day, suspect) by { cases suspect }
+  prove your_pull is none or your_pull == guess.pulls[Int(Flock.you)]
+}
+
+// You, the suspect and the wind each cover as much as they can of what the other calls leave.
+spec fn best_guess(day: Day, suspect: Flock, your_pull: Pull?) -> Secret {
+  var pulls = day.calls
+  pulls[Int(suspect)] = sky.hover
+  pulls[Int(Flock.you)] = sky.hover
+  pulls[Int(Flock.you)] = your_pull else pull_toward(shortfall(day, pulls))
+  if suspect != :you { pulls[Int(suspect)] = pull_toward(shortfall(day, pulls)) }
+  (east, south) = shortfall(day, pulls)
+  Secret { pulls, wind: Wind { east: east.clamp(-1, 1), south: south.clamp(-1, 1) } }
+}
+
+spec fn shortfall(day: Day, pulls: Pulls) -> (Int, Int) {
+  (east, south) = working_sum(pulls, day.resting)
+  (day.drift.east - east, day.drift.south - south)
+}
+
+// It leaves the last beat east or west to the wind, so as to have more for south or north.
+spec fn pull_toward(distance: (Int, Int)) -> Pull {
+  east = (distance.0 - distance.0.sign()).clamp(-sky.max_beats, sky.max_beats)
+  spare = sky.max_beats - east.abs()
+  Pull { east, south: distance.1.clamp(-spare, spare) }
+}
+
 pub proof fn the_stray_is_never_cleared(journey: Journey) {
   claim not evidence.is_cleared(journey.log.days, journey.stray)
   claim not evidence.is_cleared_for_you(journey.log.days, journey.your_pulls(), journey.stray)

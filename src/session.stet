@@ -1,4 +1,4 @@
-// Plays one game at the terminal, a whole line at a time.
+// Plays one game at the terminal, a whole line at a time. It has no way to reach a secret.
 import io
 import ./chart
 import ./game { Game }
@@ -15,13 +15,13 @@ const usual_call = Pull { east: 1, south: 2 }
 // The player typed quit, or the input ended.
 type Quit {}
 
-pub fn play(take dealt: Game) {
-  var game = dealt, input = io.stdin()
-  Console.print(
-    "{help()}\n\n{chart.draw(game.journey.log)}\n\n{narration.role(game.journey.view())}"
-  )
+// Returns after the last day, or when the player quits.
+pub fn play(edit game: Game) {
+  view = game.view()
+  Console.print("{help()}\n\n{chart.draw(view.log)}\n\n{narration.role(view)}")
+
+  var input = io.stdin()
   play_days(edit game, edit input) catch Quit(_) {}
-  Console.print("\n{review.ending(game.journey)}")
 }
 
 fn help() -> Text {
@@ -32,13 +32,13 @@ fn help() -> Text {
 fn play_days(edit game: Game, edit input: io.Reader) {
   loop {
     fly(edit game, edit input)
-    if game.journey.is_over() { return }
+    if game.is_over() { return }
     hold_poll(edit game, edit input)
   }
 }
 
 fn fly(edit game: Game, edit input: io.Reader) {
-  view = game.journey.view()
+  view = game.view()
   is_resting = view.log.resting() == :you
   Console.print("\n{narration.morning(view.log)}")
 
@@ -58,11 +58,11 @@ fn fly(edit game: Game, edit input: io.Reader) {
   }
 
   game.fly(calls, pull)
-  Console.print(narration.evening(game.journey.view()))
+  Console.print(narration.evening(game.view()))
 }
 
 fn hold_poll(edit game: Game, edit input: io.Reader) {
-  view = game.journey.view()
+  view = game.view()
   Console.print(narration.suspects(view))
   vote =
     ask(edit input, view, "Who must rest tomorrow? (b, c, g, p or s)", reply => replies.vote(reply))

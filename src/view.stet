@@ -9,6 +9,13 @@ pub data View { log: Logbook, your_pulls: List<Pull>, wanted: WrongLake? }
 
 // If you're the stray, what matters is what the others can rule out.
 pub fn View.is_cleared(self, suspect: Flock) -> Bool {
+  // Another flock is cleared exactly when some day rules it out, however long ago that was.
+  claim if suspect != :you {
+    result == any at, day in @log.days {
+      evidence.rules_out(day, suspect, if @wanted is none { @your_pulls[at] } else { none })
+    }
+  }
+
   if @wanted is not none { return evidence.is_cleared(@log.days, suspect) }
   suspect != :you and evidence.is_cleared_for_you(@log.days, @your_pulls, suspect)
 }
