@@ -127,8 +127,14 @@ pub fn suspects(view: View) -> Text {
   "Cleared: {cleared}.\nSuspects: {names(others.filter(flock => not view.is_cleared(flock)))}."
 }
 
-// `log` is as it was when the ballots were cast.
-pub fn poll(log: Logbook, ballots: Ballots) -> Text {
+fn ballot_rows(log: Logbook, ballots: Ballots) -> List<List<Text>> {
+  // Each flock has one row, which names the flock that it voted for.
+  claim result.size == ballots.size
+  claim every voter: Flock {
+    result[Int(voter)][0] == voter.title
+      and result[Int(voter)][1] == "-> {ballots[Int(voter)].title}"
+  }
+
   your_vote = ballots[Int(Flock.you)]
   var rows: List<List<Text>> = [["You", "-> {your_vote.title}"]]
   for voter in voting.computers {
@@ -137,6 +143,14 @@ pub fn poll(log: Logbook, ballots: Ballots) -> Text {
     rows.push([voter.title, "-> {vote.title}", "\"{voices.remark(voter, reason)}\""])
   }
 
+  rows
+}
+
+// `log` is as it was when the ballots were cast.
+pub fn poll(log: Logbook, ballots: Ballots) -> Text {
+  claim result.starts_with(columns(ballot_rows(log, ballots)))
+
+  rows = ballot_rows(log, ballots)
   chosen = logbook.elected(ballots)
   count = logbook.votes_for(ballots, chosen)
   is_tied = Flock.all.count(flock => logbook.votes_for(ballots, flock) == count) > 1

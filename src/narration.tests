@@ -51,5 +51,14 @@ test "the morning gives the way home and the slack" {
 test "a poll shows every ballot, and explains a tie" {
   text = poll(view_of(south, 0, 0).log, [:canada, :snow, :snow, :canada, :you, :you])
   expect text.lines().size == 7
+  expect text.lines()[..6].map(line => line.cut('"').0.trim_end()) == [
+    "  You       -> Canada",
+    "  Barnacle  -> Snow",
+    "  Canada    -> Snow",
+    "  Greylag   -> Canada",
+    "  Pinkfoot  -> You",
+    "  Snow      -> You",
+  ]
+
   expect text.ends_with("Canada must rest, with 2 of 6 votes. A tie goes to the first one named.")
 }

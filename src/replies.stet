@@ -25,6 +25,11 @@ pub fn pull(reply: Str, suggestion: Pull) -> Pull {
 }
 
 pub fn vote(reply: Str) -> Computer {
+  // A reply is a vote for a flock exactly when it's the start of that flock's name.
+  claim every flock: Computer {
+    (succeeds and result == flock) == (not reply.is_empty() and flock.name.starts_with(reply))
+  }
+
   if reply is "me" | "you" { fail Mistake.own_flock }
   if reply.is_empty() { fail Mistake.no_such_flock }
   voting.computers.first_where(flock => flock.name.starts_with(reply))

@@ -62,11 +62,26 @@ fn fly(edit game: Game, edit input: io.Reader) {
 }
 
 fn hold_poll(edit game: Game, edit input: io.Reader) {
+  // The vote that's cast is the one that you just typed, so a mistake is never taken for a vote.
+  claim before replies.vote(reply) { was_just_typed(reply) }
+  claim before Game.vote(_, cast) { last replies.vote returned typed and cast == typed }
+
+  // There's one poll, and the ballots that are printed are its own.
+  claim Game.vote.calls.size <= 1
+  claim before narration.poll(_, shown) { last Game.vote returned cast and shown == cast }
+  claim if succeeds {
+    any narration.poll returned text { Console.print(text) called }
+  }
+
   view = game.view()
   Console.print(narration.suspects(view))
   vote =
     ask(edit input, view, "Who must rest tomorrow? (b, c, g, p or s)", reply => replies.vote(reply))
   Console.print(narration.poll(view.log, game.vote(vote)))
+}
+
+spec fn was_just_typed(reply: Str) -> Bool {
+  last io.Reader.read_line returned some(line) and reply == replies.tidy(line)
 }
 
 fn ask_pull(edit input: io.Reader, view: View, question: Str, suggestion: Pull) -> Pull {
