@@ -59,6 +59,14 @@ pub fn Game.call(edit self, your_call: Pull) -> Pulls {
 }
 
 pub fn Game.fly(edit self, calls: Pulls, your_pull: Pull) {
+  // It adds one day, with these calls and your pull, and changes no earlier one.
+  claim @journey.log.days.last() is some(day)
+    and day.calls == calls
+    and @journey.log.days == old @journey.log.days + [day]
+  claim @journey.secrets.last() is some(secret)
+    and secret.pulls[Int(Flock.you)] == your_pull
+    and @journey.secrets == old @journey.secrets + [secret]
+
   stray_pull = if @computer_stray() is some(traitor) {
     traitor.pull(@journey.log, calls)
   } else {

@@ -16,6 +16,9 @@ pub type Journey {
   claim @secrets.size == @log.days.size
   claim every at, day in @log.days { explains(@secrets[at], day, @stray) }
 
+  // The stray and its lake are the same from start to finish.
+  claim every method { @stray == old @stray and @wanted == old @wanted }
+
 // Whether the day could have gone this way, if that flock is the stray: the drift is the sum of the
 // pulls and the wind, and no other computer flock broke its word.
 pub spec fn explains(secret: Secret, day: Day, stray: Flock) -> Bool {

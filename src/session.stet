@@ -38,6 +38,22 @@ fn play_days(edit game: Game, edit input: io.Reader) {
 }
 
 fn fly(edit game: Game, edit input: io.Reader) {
+  // Unless you're resting, your first answer is your call, and your second is your real pull.
+  claim before Game.call(_, made) {
+    (old game).view().log.resting() == :you
+      or (ask_pull.calls.size == 1 and last ask_pull returned typed and made == typed)
+  }
+
+  claim before Game.fly(_, _, made) {
+    (old game).view().log.resting() == :you
+      or (ask_pull.calls.size == 2 and last ask_pull returned typed and made == typed)
+  }
+
+  // One day is flown, with the calls that you were shown.
+  claim Game.fly.calls.size <= 1
+  claim before narration.calls(_, shown) { last Game.call returned made and shown == made }
+  claim before Game.fly(_, flown, _) { last Game.call returned made and flown == made }
+
   view = game.view()
   is_resting = view.log.resting() == :you
   Console.print("\n{narration.morning(view.log)}")
@@ -85,6 +101,10 @@ spec fn was_just_typed(reply: Str) -> Bool {
 }
 
 fn ask_pull(edit input: io.Reader, view: View, question: Str, suggestion: Pull) -> Pull {
+  // The answer is the one that you just typed, so a mistake is never taken for a pull.
+  claim before replies.pull(reply, offered) { was_just_typed(reply) and offered == suggestion }
+  claim if succeeds { last replies.pull returned typed and result == typed }
+
   ask(
     edit input,
     view,
