@@ -1,6 +1,7 @@
 // A game: deals the secrets, and plays the computer flocks and the wind around your moves.
 import random { Rng }
 import ./course
+import ./evidence
 import ./journey { Journey }
 import ./logbook { Ballots, Flock, Pulls }
 import ./sky { Lake, Pull, Wind, WrongLake }
@@ -78,7 +79,7 @@ pub fn Game.fly(edit self, calls: Pulls, your_pull: Pull) {
 }
 
 // You vote first, and the others follow.
-pub fn Game.vote(edit self, your_vote: Flock) -> Ballots {
+pub fn Game.vote(edit self, your_vote: voting.Computer) -> Ballots {
   claim @journey.log.polls == old @journey.log.polls + [result]
   claim result[Int(Flock.you)] == your_vote
 
@@ -87,6 +88,16 @@ pub fn Game.vote(edit self, your_vote: Flock) -> Ballots {
     voter == @journey.stray
       or result[Int(voter)] == voting.loyal_vote(old @journey.log, voter, your_vote)
   }
+
+  // Nobody votes for their own flock, and a loyal flock never accuses one that it knows is
+  // innocent.
+  claim every voter: Flock { result[Int(voter)] != voter }
+  claim every voter: voting.Computer {
+    voter == @journey.stray or not evidence.is_cleared(@journey.log.days, result[Int(voter)])
+  }
+
+  // A loyal flock always has somebody left to suspect.
+  proof journey.the_stray_is_never_cleared(@journey)
 
   var ballots: Ballots = [your_vote; 6]
   for voter in voting.computers {

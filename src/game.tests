@@ -1,4 +1,3 @@
-import ./evidence
 import ./logbook { Logbook }
 import ./suspicion
 

@@ -72,6 +72,7 @@ pub fn Journey.record_poll(edit self, ballots: Ballots) {
 
   // A vote doesn't move the palace, and nobody has more votes than the flock that it sends to rest.
   claim @log.days == old @log.days and @secrets == old @secrets
+  claim @log.resting() == logbook.elected(ballots)
   claim @log.resting() is some(chosen) and every other: Flock {
     ballots.count(named => named == other) <= ballots.count(named => named == chosen)
   }

@@ -46,6 +46,9 @@ pub fn votes_for(ballots: Ballots, flock: Flock) -> Int { ballots.count(named =>
 // The flock with the most votes. A tie goes to the one that was named first.
 pub fn elected(ballots: Ballots) -> Flock {
   claim every flock: Flock { votes_for(ballots, flock) <= votes_for(ballots, result) }
+  claim every at, named in ballots {
+    if votes_for(ballots, named) == votes_for(ballots, result) { ballots[..at + 1].has(result) }
+  }
 
   var leader = ballots[0]
   for named in ballots {

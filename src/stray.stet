@@ -86,6 +86,10 @@ fn average_over_winds(pulled: Vector, value: fn(Vector) -> F64) -> F64 {
 // `ballots` has the vote that each flock would cast if it were loyal, which anybody can work out.
 // The stray casts its own, unless it would be sent to rest and another vote would save it.
 pub fn Stray.vote(self, ballots: Ballots) -> Flock {
+  claim if result != ballots[Int(@flock)] {
+    logbook.elected(ballots) == @flock and result != @flock
+  }
+
   if logbook.elected(ballots) == @flock {
     for scapegoat in Flock.all {
       var changed = ballots
