@@ -1,6 +1,13 @@
 // These tests run the real main on a simulated machine.
 import server/scenarios { becomes_true, run_command, start_command }
-import ./sky
+import ./chart
+import ./evidence
+import ./logbook { Flock }
+import ./narration
+import ./replies { Mistake }
+import ./sky { Pull }
+import ./view { View }
+import ./voting
 
 fn with_tool(scene: fn()) { scenarios.run(main, autostart: false, scene) }
 
@@ -93,5 +100,164 @@ test "the pulls and winds in the ending add up to the drifts that were shown" wi
     expect output.contains(
       "The flight ends {in_words(all_east - 42, all_south - 66)} of Lake Halcyon"
     )
+  })
+}
+
+data Move { call: Pull, pull: Pull, vote: voting.Computer }
+
+// What to type, and all that should be printed in reply.
+data Script { input: Text = "", screen: Text = "" }
+
+fn Script.show(edit self, text: Str) { @screen.add("{text}\n") }
+
+// Looks at the map and the log, and makes a mistake, before it gives the real answer.
+fn Script.answer(edit self, view: View, question: Str, mistake: Mistake, reply: Str) {
+  @input.add("map\nlog\noops\n{reply}\n")
+  for response in [chart.draw(view.log), review.log(view), "{mistake.advice}"] {
+    @show("> {question}\n{response}")
+  }
+
+  @show("> {question}")
+}
+
+fn Script.answer_pull(edit self, view: View, question: Str, pull: Pull) {
+  if view.log.resting() != :you { @answer(view, question, :bad_pull, pull.letters()) }
+}
+
+// Makes these moves with no session. The script is written from views, calls and ballots alone.
+fn rehearse(seed: Int, role: Role, moves: [Move; 7]) -> (Script, Journey) {
+  var game = Game.new(seed, role), script = Script {}
+  script.show(narration.role(game.view()))
+  for move in moves {
+    morning = game.view()
+    script.show("\n{narration.morning(morning.log)}")
+    script.answer_pull(morning, "What do you call? (Enter for sse)", move.call)
+    calls = game.call(move.call)
+    script.show(narration.calls(morning.log, calls))
+    question = "What do you really pull, in secret? (Enter for {move.call.letters()})"
+    script.answer_pull(morning, question, move.pull)
+    game.fly(calls, move.pull)
+
+    evening = game.view()
+    script.show(narration.evening(evening))
+    if game.is_over() { break }
+
+    script.show(narration.suspects(evening))
+    script.answer(
+      evening,
+      "Who must rest tomorrow? (b, c, g, p or s)",
+      :no_such_flock,
+      move.vote.name,
+    )
+    script.show(narration.poll(evening.log, game.vote(move.vote)))
+  }
+
+  (script, game.end())
+}
+
+test "nothing is printed before the ending but what you could know" (
+  seed: Int,
+  role: Role,
+  moves: [Move; 7],
+) with scenarios {
+  set_time_limit(120s)
+  (script, _) = rehearse(seed, role, moves)
+  with_tool(() => {
+    // Up to your role, every game opens in the same way.
+    other_game = run_command("--seed 0 --role loyal").stdout
+    opening = other_game.cut_text("You are LOYAL").0
+
+    outcome = run_command("--seed {seed} --role {role.name}", input: script.input)
+    expect outcome.exit_code == 0 and outcome.stderr == ""
+    expect outcome.stdout.cut_text("\n======== The end").0 == opening + script.screen
+  })
+}
+
+// The rest of each line that starts this way, ignoring any indent.
+fn labeled(text: Str, label: Str) -> List<Str> {
+  text.lines().filter_map(line => line.trim().strip_prefix(label)?.trim())
+}
+
+fn cells(row: Str) -> List<Text> { row.words().map(word => "{word}") }
+
+fn listing(flocks: [voting.Computer]) -> Text {
+  if flocks.is_empty() { "nobody." } else { flocks.map(flock => flock.title).join(", ") + "." }
+}
+
+// Whether the day at this index, or any before it, rules the suspect out.
+fn is_ruled_out(journey: Journey, last_day: Int, suspect: Flock) -> Bool {
+  for at in 0..=last_day {
+    known: Pull? = if journey.stray == :you {
+      none
+    } else {
+      journey.secrets[at].pulls[Int(Flock.you)]
+    }
+
+    if evidence.rules_out(journey.log.days[at], suspect, known) { return true }
+  }
+
+  false
+}
+
+// `page` is all that was printed on the day at this index.
+fn check_flight(page: Str, journey: Journey, at: Int) {
+  day = journey.log.days[at]
+  expect cells(labeled(page, "Calls")[0]) == Flock.all.map(flock => {
+    if day.resting == flock { "(rests)" } else { day.calls[Int(flock)].letters() }
+  })
+
+  expect labeled(page, "Drifted")[0] == day.drift.words()
+
+  for needs in labeled(page, "Needs") {
+    for flock in voting.computers {
+      expect (cells(needs)[Int(flock)] == "cleared") == is_ruled_out(journey, at, flock)
+    }
+  }
+}
+
+fn check_poll(page: Str, journey: Journey, at: Int) {
+  cleared = listing(voting.computers.filter(flock => is_ruled_out(journey, at, flock)))
+  suspects = listing(voting.computers.filter(flock => not is_ruled_out(journey, at, flock)))
+
+  // The lists come before the question, and again at the end of the log.
+  expect page.count("Cleared: {cleared}\nSuspects: {suspects}\n> Who must rest") == 2
+
+  ballots = journey.log.polls[at]
+  shown = page.lines().filter(line => line.contains("->")).map(line => cells(line)[..3].join(" "))
+  expect shown == Flock.all.map(voter => "{voter.title} -> {ballots[Int(voter)].title}")
+
+  chosen = journey.log.days[at + 1].resting else panic("somebody rests after a poll")
+  votes = ballots.count(named => named == chosen)
+  expect page.contains("\n{chosen.title} must rest, with {votes} of 6 votes.")
+}
+
+// `row` is that day's row in the ending's table.
+fn check_revealed(row: Str, journey: Journey, at: Int) {
+  secret = journey.secrets[at]
+  for flock in Flock.all {
+    pull = if journey.log.days[at].resting == flock { sky.hover } else { secret.pulls[Int(flock)] }
+    expect beats_in(cells(row)[Int(flock)]) == (pull.east, pull.south)
+  }
+
+  expect beats_in(cells(row)[6]) == (secret.wind.east, secret.wind.south)
+}
+
+// Unlike the test above, this one doesn't trust narration or review to get it right.
+test "the calls, cleared flocks, ballots and revealed pulls on the screen are the real ones" (
+  seed: Int,
+  role: Role,
+  moves: [Move; 7],
+) with scenarios {
+  set_time_limit(120s)
+  (script, journey) = rehearse(seed, role, moves)
+  with_tool(() => {
+    output = run_command("--seed {seed} --role {role.name}", input: script.input).stdout
+    pages = output.split_text("======== Day ").list()[1..]
+    expect pages.size == 7
+    for at, page in pages {
+      check_flight(page, journey, at)
+      if at < 6 { check_poll(page, journey, at) }
+      check_revealed(labeled(from_ending(output), "{at + 1} ")[0], journey, at)
+    }
   })
 }
