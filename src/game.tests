@@ -61,11 +61,26 @@ test "no draw of the weather or the lots rules out a deal" {
   expect seen.size == 6 * 2 * 5 * 4
 }
 
-test "every flock and both lakes get dealt" {
+test "every flock and both lakes get dealt, equally often" {
   deals = List
-    .filled_by(200, seed => Game.new(seed, none).journey)
+    .filled_by(12_000, seed => Game.new(seed, none).journey)
     .map(dealt => (dealt.stray, dealt.wanted))
-  expect Set.of(deals).size == 12
+  expect Set.of(deals[..200]).size == 12
+  for kind in Set.of(deals) { expect 900 <= deals.count(deal => deal == kind) <= 1100 }
+}
+
+test "each wind blows as often as the flocks expect it to" {
+  winds = List.filled_by(8000, seed => {
+    var game = Game.new(seed, :stray)
+    game.fly(game.call(sky.hover), sky.hover)
+    game.journey.secrets[0].wind.vector()
+  })
+
+  expect Set.of(winds).size == 9
+  for kind in Set.of(winds) {
+    share = F64(winds.count(wind => wind == kind)) / F64(winds.size)
+    expect (share - kind.wind_chance()).abs() < 0.015
+  }
 }
 
 // Ways for you to play, for measuring the balance.

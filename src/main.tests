@@ -52,6 +52,24 @@ test "the game ends politely when the input does" with scenarios {
   })
 }
 
+test "quitting at any question reveals the stray and the pulls so far" with scenarios {
+  with_tool(() => {
+    // This is README.md's example. It stops at the first vote, or the second call or pull.
+    moves = each("\n\n", "\n\ng\n", "\n\ng\n\n") + each("", "quit\n" + whole_game())
+    outcome = run_command("--seed 11 --role loyal", input: moves)
+    expect outcome.exit_code == 0
+    expect labeled(outcome.stdout, "Needs") == ["-    wwww      cleared  wwww     wwww      nnww"]
+    expect from_ending(outcome.stdout).lines().last_items(6) == [
+      "  Day  You  Barnacle  Canada  Greylag  Pinkfoot  Snow  Wind  Drift",
+      "  1    sse  sse>WWW   sss     sse      sse       eee   w     9s 2e",
+      "",
+      "The goose who strayed was Barnacle, longing for Westmere.",
+      "The flight is abandoned.",
+      "To play this deal again: --seed 11 --role loyal",
+    ]
+  })
+}
+
 test "a question is shown before the game waits for its answer" with scenarios {
   with_tool(() => {
     process = start_command("--seed 5")
