@@ -94,6 +94,7 @@ fn Journey.your_pulls(self) -> List<Pull> { @secrets.map(secret => secret.pulls[
 pub fn Journey.view(self) -> View {
   // You see your own pulls, and the stray's lake only if you're the stray.
   claim result.log == @log and (result.wanted is none) == (@stray != :you)
+  claim if @stray == :you { result.wanted == @wanted }
   claim every at, pull in result.your_pulls { pull == @secrets[at].pulls[Int(Flock.you)] }
 
   View { log: @log, your_pulls: @your_pulls(), wanted: if @stray == :you { @wanted } else { none } }

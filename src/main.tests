@@ -2,7 +2,7 @@
 import server/scenarios { becomes_true, run_command, start_command }
 import ./chart
 import ./evidence
-import ./logbook { Flock }
+import ./logbook { Day, Flock }
 import ./narration
 import ./replies { Mistake }
 import ./sky { Pull }
@@ -198,6 +198,14 @@ fn labeled(text: Str, label: Str) -> List<Str> {
 
 fn cells(row: Str) -> List<Text> { row.words().map(word => "{word}") }
 
+fn called_cells(day: Day) -> List<Text> {
+  Flock.all.map(flock => if day.resting == flock {
+    "(rests)"
+  } else {
+    day.calls[Int(flock)].letters()
+  })
+}
+
 fn listing(flocks: [voting.Computer]) -> Text {
   if flocks.is_empty() { "nobody." } else { flocks.map(flock => flock.title).join(", ") + "." }
 }
@@ -220,9 +228,13 @@ fn is_ruled_out(journey: Journey, last_day: Int, suspect: Flock) -> Bool {
 // `page` is all that was printed on the day at this index.
 fn check_flight(page: Str, journey: Journey, at: Int) {
   day = journey.log.days[at]
-  expect cells(labeled(page, "Calls")[0]) == Flock.all.map(flock => {
-    if day.resting == flock { "(rests)" } else { day.calls[Int(flock)].letters() }
-  })
+  expect page.lines()[2] == match day.resting {
+    none => "All six flocks are on the ropes."
+    some(:you) => "You rest today, and can only watch."
+    some(flock) => "{flock.title} rests today."
+  }
+
+  expect cells(labeled(page, "Calls")[0]) == called_cells(day)
 
   expect labeled(page, "Drifted")[0] == day.drift.words()
 
@@ -249,6 +261,32 @@ fn check_poll(page: Str, journey: Journey, at: Int) {
   expect page.contains("\n{chosen.title} must rest, with {votes} of 6 votes.")
 }
 
+// The log that was asked for just before the poll on the day at this index.
+fn check_log(page: Str, journey: Journey, today: Int) {
+  log = page.cut_text("> Who must rest").1 else panic("no poll")
+  expect labeled(log, "vote ").map(row => cells(row))
+    == journey.log.polls[..today].map(ballots => ballots.map(named => "{named.name}"))
+
+  for at, day in journey.log.days[..today + 1] {
+    var expected = called_cells(day)
+    pull = journey.secrets[at].pulls[Int(Flock.you)]
+    if day.resting != :you and pull != day.calls[Int(Flock.you)] {
+      expected[Int(Flock.you)].add(">{pull.letters()}")
+    }
+
+    expect cells(labeled(log, "{at + 1} ")[0]) == expected + cells(day.gap().words())
+  }
+}
+
+fn check_outcome(ending: Str, journey: Journey) {
+  who = if journey.stray == :you { "you" } else { journey.stray.title }
+  expect ending.contains("strayed was {who}, longing for {journey.wanted.title}.")
+  expect ending.contains("The palace comes down on {journey.landing().title}.")
+
+  goal: sky.Lake = if journey.stray == :you { journey.wanted } else { :halcyon }
+  expect ending.contains("YOU WIN") == (journey.landing() == goal)
+}
+
 // `row` is that day's row in the ending's table.
 fn check_revealed(row: Str, journey: Journey, at: Int) {
   secret = journey.secrets[at]
@@ -261,7 +299,7 @@ fn check_revealed(row: Str, journey: Journey, at: Int) {
 }
 
 // Unlike the test above, this one doesn't trust narration or review to get it right.
-test "the calls, cleared flocks, ballots and revealed pulls on the screen are the real ones" (
+test "the calls, cleared flocks, ballots, log and ending on the screen are the real ones" (
   seed: Int,
   role: Role,
   moves: [Move; 7],
@@ -272,9 +310,14 @@ test "the calls, cleared flocks, ballots and revealed pulls on the screen are th
     output = run_command("--seed {seed} --role {role.name}", input: script.input).stdout
     pages = output.split_text("======== Day ").list()[1..]
     expect pages.size == 7
+    check_outcome(from_ending(output), journey)
     for at, page in pages {
       check_flight(page, journey, at)
-      if at < 6 { check_poll(page, journey, at) }
+      if at < 6 {
+        check_poll(page, journey, at)
+        check_log(page, journey, at)
+      }
+
       check_revealed(labeled(from_ending(output), "{at + 1} ")[0], journey, at)
     }
   })
