@@ -10,11 +10,13 @@
 1. The palace moves by exactly the sum of the working flocks' pulls and the wind. A resting flock
    moves nothing.
 2. Loyal flocks vote only on what they could know. They never peek at a secret.
-3. A suspect is cleared only when the recorded drifts rule it out. The real stray is never cleared,
-   even if I lie.
+3. A suspect is cleared exactly when the recorded drifts rule it out, and then it stays on my
+   cleared list. The real stray is never cleared, even if I lie.
 4. The flock that rests is one that got the most votes.
 5. Nothing gives a secret away before the ending, and the ending shows every pull as it was made.
 6. A typing mistake never costs me a turn.
+7. The call, pull and vote that I type are the ones that are played, and the ballots on the screen are
+   the ballots that were cast.
 
 ## Other rules
 - The first day has no resting flock, and the last has no vote. A flock may rest many days running.

@@ -25,25 +25,42 @@ The others lean toward whoever you accuse, so your reading of the gaps matters. 
 lie when somebody else's call fits the gap, and fly true while they rest.
 
 ## What's proved
-- Each day the palace moves by exactly the sum of the working flocks' real pulls and the wind, and
-  a day's record never changes afterward. Loyal computer flocks pull just as they called.
-- A loyal computer flock's vote is worked out from the public log and your open vote, and nothing
-  else. It's never for itself, nor for a flock that the log clears while it has another suspect.
-- A day never clears a suspect who could have caused its drift. So the real stray is never cleared,
-  for you or for the others, even if you lie.
-- No flock got more votes than the one that rests.
-- The lake that's chosen for a landing is the nearest one.
+- **The flight.** Each day the palace moves by exactly the sum of the working flocks' real pulls and
+  the wind, and no later day or vote changes that record. Loyal computer flocks pull just as they
+  called. The stray and its lake never change.
+- **Secrets.** The code that talks to you can't read the secrets, and the code that plays the other
+  flocks can't print. The ending and the seed are printed only once you've stopped playing. Until
+  then, your view of the flight is the same for any secrets that fit the log, your pulls and your
+  side, and the calls depend only on the log, your call and the lots. That the lots and the wind
+  don't hint at the deal is only tested. The stray's own pulls and votes can still betray it.
+- **Clearing.** A flock is on your cleared list exactly when there's been a day whose drift it
+  couldn't have caused. So it stays there, and the real stray is never cleared, for you or for the
+  others, even if you lie. Printing the list is only tested.
+- **Your moves.** The call, the pull and the vote that are played come from the lines that you typed
+  for them, and never from a line that was refused. A vote goes to the flock whose name you began.
+  Reading a pull's letters, and ignoring capitals and spaces, are only tested.
+- **Votes.** A loyal computer flock's vote is worked out from the public log and your open vote, and
+  nothing else. It's never for a flock that the log clears, and nobody votes for their own flock.
+  No flock got more votes than the one that rests, and a tie goes to the one that was named first.
+- **The ballots that you're shown.** The table that's printed after a poll has a row for each flock,
+  with the ballot that it cast. Lining up the table, and the sentence under it, are only tested.
+- **The landing.** The lake that's chosen for a position is the nearest one. Ties, who wins and what
+  the ending says are only tested.
+
+The proofs don't say that the program never panics. That days and polls take turns, and that indexes
+and sums are in range, is checked at run time wherever the compiler hasn't proved it.
 
 ## What's only tested
-- That a suspect *is* cleared whenever the drifts rule it out, against a search of every pull.
-- All that's typed and printed: a mistake costs no turn, your log hides the stray's pulls, and the
-  ending's pulls and winds add up to the drifts that you were shown.
-- The calls, the weighing of suspects, the stray's lies, tie-breaks and who wins.
+- The screen, over whole generated games. Nothing is printed before the ending but what you could
+  know. The calls, drifts, cleared flocks, ballots and log are the real ones, and so are the ending's
+  pulls, winds and outcome. A mistake or a command costs no turn.
+- The calls, the weighing of suspects, the flocks' remarks and the stray's lies.
+- The odds of each deal and each wind.
 - The balance, with scripted players who always call `sse`. A loyal player wins about 45% by voting
   at random and 76% by reading the gaps. A stray wins about 41% by lying every day and 72% by
   choosing when. That's over seeds 0 to 19,999. The tests hold the first 500 to within four points.
 
 ## The code
 src/logbook.stet is what everybody knows, and src/journey.stet adds the secrets. evidence, suspicion
-and voting reason from the logbook alone, and stray is the traitor. game puts them together, and
-session talks to the player.
+and voting reason from the logbook alone, and stray is the traitor. game puts them together and
+keeps the journey private, session talks to the player, and main prints the ending.

@@ -49,7 +49,7 @@ fn fly(edit game: Game, edit input: io.Reader) {
       or (ask_pull.calls.size == 2 and last ask_pull returned typed and made == typed)
   }
 
-  // One day is flown, with the calls that you were shown.
+  // At most one day is flown, with the calls that you were shown.
   claim Game.fly.calls.size <= 1
   claim before narration.calls(_, shown) { last Game.call returned made and shown == made }
   claim before Game.fly(_, flown, _) { last Game.call returned made and flown == made }
