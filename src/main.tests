@@ -70,6 +70,26 @@ test "quitting at any question reveals the stray and the pulls so far" with scen
   })
 }
 
+// `replies` has a comma for each press of Enter.
+fn loyal_game(seed: Int, replies: Str) -> Text {
+  run_command("--seed {seed} --role loyal", input: replies.replace(",", "\n")).stdout
+}
+
+test "beats to spare in the east are no use in the south" with scenarios {
+  with_tool(() => {
+    // The last day's 15 beats and the wind leave the palace 11 north, which is nearer Northwater.
+    output = loyal_game(12124, "ssw,nee,c,ssw,nee,c,ssw,nee,p,ssw,nee,g,ssw,nee,s,ssw,nee,p,")
+    expect labeled(output, "Lake Halcyon is").last() == "8 east, 27 south, and out of reach."
+  })
+}
+
+test "the morning holds out no hope of a wind that can't blow" with scenarios {
+  with_tool(() => {
+    output = loyal_game(3, "eee,,p,eee,,s,eee,,c,eee,,b,eee,nnn,g,eee,nnn,s,")
+    expect labeled(output, "Lake Halcyon is").last() == "23 east, 24 south, and out of reach."
+  })
+}
+
 test "a question is shown before the game waits for its answer" with scenarios {
   with_tool(() => {
     process = start_command("--seed 5")
