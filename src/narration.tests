@@ -48,6 +48,41 @@ test "the morning gives the way home and the slack" {
   ]
 }
 
+// Tries each way to split the beats between east and south, with this much wind behind on each
+// axis.
+fn can_land_at_home(position: Vector, beats: Int, wind: Int) -> Bool {
+  for across in 0..=beats {
+    end = position.plus(Vector { east: across + wind, south: beats - across + wind })
+    if sky.landing(end, Lake.westmere) == :halcyon { return true }
+  }
+
+  false
+}
+
+test "the morning's outlook is what a search for a way home finds" {
+  days_left = each(1..7)
+  beats = 15 * days_left  // Five flocks work on each day but the first.
+  for to_east in -2..beats + 20 {
+    for to_south in -2..beats + 20 {
+      position = sky.home.minus(Vector { east: to_east, south: to_south })
+      day = Day { resting: :canada, calls: [south; 6], drift: sky.still }
+      log = Logbook {
+        days: List.filled(6 - days_left, day) + [Day { ..day, drift: position }],
+        polls: List.filled(7 - days_left, [Flock.canada; 6]),
+      }
+
+      outlook = morning(log).lines()[1]
+      if can_land_at_home(position, beats, 0) {
+        expect outlook.ends_with("to spare.") and not outlook.contains("-")
+      } else if can_land_at_home(position, beats, days_left) {
+        expect outlook.ends_with("out of reach unless the wind helps.")
+      } else {
+        expect outlook.ends_with("and out of reach.")
+      }
+    }
+  }
+}
+
 test "a poll shows every ballot, and explains a tie" {
   text = poll(view_of(south, 0, 0).log, [:canada, :snow, :snow, :canada, :you, :you])
   expect text.lines().size == 7
