@@ -24,6 +24,8 @@
 - You vote first, in the open. A tie goes to the flock that was named first.
 - A tie for the nearest lake goes to Lake Halcyon, and otherwise to the lake that the stray wants.
 - If the palace lands on the lake that neither side wanted, everybody loses.
+- Each morning says whether Lake Halcyon can be reached by wing, only with the wind's help, or not at
+  all. A flight that's lost is still flown to the end.
 - On each axis, the wind is calm half the time, and one beat either way a quarter of the time each.
 - If you're loyal, the cleared list uses your own real pulls, so it can be ahead of the other
   flocks'. If you're the stray, it's theirs, and you're also shown how much each flock is doubted.

@@ -2,7 +2,7 @@
 // away.
 import random { Rng }
 import ./logbook { Flock, Logbook, Pulls }
-import ./sky { Pull, Vector, max_beats }
+import ./sky { Pull, Vector, Wind, max_beats }
 
 pub fn to_home(log: Logbook) -> Vector { sky.home.minus(log.position()) }
 
@@ -13,8 +13,18 @@ fn beats_left(log: Logbook) -> Int {
   beats_today(log) + (log.days_left() - 1) * (logbook.flock_count - 1) * max_beats
 }
 
-// How many more wingbeats can be lost to lies and wind before Lake Halcyon is out of reach. That's
-// if the loss is spread evenly over east and south, which is what the calls aim for.
+// Whether the flocks could still land on Lake Halcyon, if every day brought this wind.
+pub fn is_in_reach(log: Logbook, wind: Wind) -> Bool {
+  require log.days_left() > 0
+
+  way = to_home(log)
+  east = way.east - sky.leeway - wind.east * log.days_left()
+  south = way.south - sky.leeway - wind.south * log.days_left()
+  max(east, 0) + max(south, 0) <= beats_left(log)
+}
+
+// While Lake Halcyon is in reach, the most wingbeats that can still be lost to lies and wind. The
+// leeway on both axes is counted, so a smaller loss on just one of them can be too much.
 pub fn slack(log: Logbook) -> Int {
   require log.days_left() > 0
 

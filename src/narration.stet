@@ -22,11 +22,12 @@ pub fn role(view: View) -> Text {
 }
 
 pub fn morning(log: Logbook) -> Text {
-  slack = course.slack(log)
-  outlook = if slack >= 0 {
-    "with {slack.with_noun("wingbeat", "wingbeats")} to spare"
-  } else {
+  outlook = if course.is_in_reach(log, sky.calm) {
+    "with {course.slack(log).with_noun("wingbeat", "wingbeats")} to spare"
+  } else if course.is_in_reach(log, sky.tailwind) {
     "out of reach unless the wind helps"
+  } else {
+    "and out of reach"
   }
 
   resting = match log.resting() {

@@ -82,6 +82,9 @@ pub fn parse_pull(word: Str) -> Pull? {
 pub type Gust = Int where -1 <= it <= 1
 pub data Wind { east: Gust, south: Gust }
 
+pub const calm = Wind { east: 0, south: 0 }
+pub const tailwind = Wind { east: 1, south: 1 }
+
 pub fn Wind.vector(self) -> Vector { Vector { east: @east, south: @south } }
 
 // The wind draws one of these for each axis, so calm is twice as likely as either direction.
