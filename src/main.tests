@@ -90,6 +90,14 @@ test "the morning holds out no hope of a wind that can't blow" with scenarios {
   })
 }
 
+test "no flock says that a day with a lie in it went smoothly" with scenarios {
+  with_tool(() => {
+    output = loyal_game(8, "sse,sse,p,sss,eee,p,")
+    expect labeled(output, "Gap").last() == "4 east, 2 north"
+    expect not output.contains("Day 2 went smoothly")
+  })
+}
+
 test "a question is shown before the game waits for its answer" with scenarios {
   with_tool(() => {
     process = start_command("--seed 5")
