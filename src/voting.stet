@@ -91,8 +91,40 @@ pub type Reason =
   | newcomer
   | hunch
 
+// Whether the logbook and your vote bear out what the voter says. The wind can make a gap of one
+// beat on each axis.
+spec fn is_borne_out(
+  grounds: Reason,
+  log: Logbook,
+  voter: Computer,
+  your_vote: Flock,
+  vote: Flock,
+) -> Bool {
+  match grounds {
+    :cornered => every flock: Flock { flock == voter or evidence.is_cleared(log.days, flock) }
+    :only_suspect => every flock: Flock {
+      flock == voter or flock == vote or evidence.is_cleared(log.days, flock)
+    }
+    :bias(bias) => bias == bias_of(voter) and is_biased_against(log, voter, your_vote, vote)
+    :persuaded => vote == your_vote
+    :quiet_rest(number) => log.days.get(number - 1) is some(day)
+      and day.resting == vote
+      and -1 <= day.gap().east <= 1
+      and -1 <= day.gap().south <= 1
+    :called_astray(number) => log.days.get(number - 1) is some(day)
+      and day.resting != vote
+      and day.calls[Int(vote)].east + day.calls[Int(vote)].south < 3
+    :gap_fits(number) =>
+      log.days.get(number - 1) is some(day) and day.resting != vote and day.drift != day.called()
+    :newcomer => vote == :you
+    :hunch => true
+  }
+}
+
 // The grounds that a flock gives for a vote. They're worked out the same way for the stray.
 pub fn reason(log: Logbook, voter: Computer, your_vote: Flock, vote: Flock) -> Reason {
+  claim is_borne_out(result, log, voter, your_vote, vote)
+
   left = suspects(log, voter)
   if left.is_empty() { return :cornered }
   if left == [vote] { return :only_suspect }
