@@ -30,6 +30,8 @@
 - If you're loyal, the cleared list uses your own real pulls, so it can be ahead of the other
   flocks'. If you're the stray, it's theirs, and you're also shown how much each flock is doubted.
 - The flocks start out half again as suspicious of you as of one another, whichever side you're on.
+- A flock's remark on its vote is true to the log, even the stray's. It calls a day quiet only if the
+  wind could have made that day's gap.
 - A computer stray calls as a loyal flock would. It votes as one would too, unless another vote would
   save it from resting. How boldly it lies varies from game to game.
 - Enter takes the suggested pull, but a vote has to be typed. Capitals don't matter.

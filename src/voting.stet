@@ -1,7 +1,8 @@
 // How a computer flock votes, and what it says. It's given the logbook and your vote, and no
 // secrets.
 import ./evidence
-import ./logbook { Flock, Logbook }
+import ./logbook { Day, Flock, Logbook }
+import ./sky
 import ./suspicion { Weights }
 
 pub type Computer = Flock where it != :you
@@ -150,7 +151,25 @@ pub fn reason(log: Logbook, voter: Computer, your_vote: Flock, vote: Flock) -> R
 
 // The day that points most clearly to the suspect, if any points there more than chance would.
 fn worst_day(log: Logbook, suspect: Flock) -> Int? {
-  shares = log.days.map(day => suspicion.share(suspicion.updated([1.0; 6], day), suspect))
-  at = try shares.find_max_by(share => share)
-  if shares[at] > 1.25 / F64(logbook.flock_count) { at } else { none }
+  claim if result is some(at) {
+    0 <= at < log.days.size and can_be_cited(log.days[at], suspect)
+  }
+
+  var worst: Int? = none, worst_share = 1.25 / F64(logbook.flock_count)
+  for at, day in log.days {
+    share = suspicion.share(suspicion.updated([1.0; 6], day), suspect)
+    if share > worst_share and can_be_cited(day, suspect) {
+      worst = at
+      worst_share = share
+    }
+  }
+
+  worst
+}
+
+// Whether the day shows anything to hold against the suspect. The odds alone don't settle that: a
+// gap that looks like your lie can point to the resting flock, though the day was far from quiet.
+fn can_be_cited(day: Day, suspect: Flock) -> Bool {
+  if day.resting == suspect { return day.gap().beats_beyond_wind() == 0 }
+  suspicion.called_astray(day, suspect) or day.gap() != sky.still
 }
