@@ -109,6 +109,16 @@ test "a question is shown before the game waits for its answer" with scenarios {
   })
 }
 
+// The seed that's shown at the end of a game that was given none.
+fn fresh_seed() -> Int {
+  labeled(run_command("").stdout, "To play this deal again: --seed")[0].to_int()
+    else panic("the seed is a number")
+}
+
+test "a fresh deal isn't found by trying a million seeds" with scenarios {
+  with_tool(() => { expect fresh_seed() >= 1_000_000 })
+}
+
 test "a wrong option is refused" with scenarios {
   with_tool(() => {
     expect run_command(each("--role swan", "--seed x", "extra")).exit_code == 2
