@@ -119,6 +119,24 @@ test "a fresh deal isn't found by trying a million seeds" with scenarios {
   with_tool(() => { expect fresh_seed() >= 1_000_000 })
 }
 
+test "there are too many fresh games to search" with scenarios {
+  with_tool(() => {
+    seeds = List.filled_by(40, _ => fresh_seed())
+    opening = first_calls(seeds[0])
+    for bit in 0..56 {
+      // Each of these bits is left to chance, and each makes for another game.
+      expect Set.of(seeds.map(seed => (seed >> bit) & 1)).size == 2
+      expect first_calls(seeds[0] ^ (1 << bit)) != opening
+    }
+  })
+}
+
+// The lots alone tell two seeds apart, given a few draws.
+fn first_calls(seed: Int) -> List<logbook.Pulls> {
+  var game = Game.new(seed, none)
+  List.filled_by(10, _ => game.call(sky.hover))
+}
+
 test "a wrong option is refused" with scenarios {
   with_tool(() => {
     expect run_command(each("--role swan", "--seed x", "extra")).exit_code == 2
