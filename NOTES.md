@@ -36,4 +36,5 @@
   save it from resting. How boldly it lies varies from game to game.
 - Enter takes the suggested pull, but a vote has to be typed. Capitals don't matter.
 - Quitting, or the end of input, reveals the pulls so far and the stray, and exits with 0.
-- The seed is shown only at the end, since it gives the deal away.
+- The seed is shown only at the end, since it gives the deal away. A fresh one has up to 18 digits,
+  so that it can't be found by trying them all.

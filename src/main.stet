@@ -13,8 +13,8 @@ data Options {
 
 Options is cli.Cli { role as "--role" }
 
-// A fresh seed is kept short enough to type.
-const fresh_seeds = 1_000_000
+// A few days' calls and drifts are enough to recognize a seed, so there have to be too many to try.
+const fresh_seeds = 1_000_000_000_000_000_000
 
 // The secrets come out only after the session, and nothing else is printed but an error or --help.
 claim before Game.end(_) { session.play returned _ }
