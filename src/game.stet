@@ -17,6 +17,10 @@ pub type Role = loyal | stray
 // The weather and the lots for the calls have generators of their own, so that what you see of
 // them doesn't depend on the secrets.
 pub unique type Game { journey: Journey, caution: F64, weather: Rng, lots: Rng }
+  // There's one deal from start to finish.
+  claim every method {
+    @journey.stray == old @journey.stray and @journey.wanted == old @journey.wanted
+  }
 
 // Each of these draws from a different one of the seed's generators.
 type Stream = deal | weather | lots
@@ -42,12 +46,20 @@ pub fn Game.new(seed: Int, role: Role?) -> Game {
   }
 }
 
-pub fn Game.view(self) -> View { @journey.view() }
+pub fn Game.view(self) -> View {
+  claim result == @journey.view()
+
+  @journey.view()
+}
 
 pub fn Game.is_over(self) -> Bool { @journey.is_over() }
 
 // Gives up the game, whether or not it's over, in return for its secrets.
-pub fn Game.end(take self) -> Journey { @journey }
+pub fn Game.end(take self) -> Journey {
+  claim result == old @journey
+
+  @journey
+}
 
 fn Game.computer_stray(self) -> Stray? {
   if @journey.stray == :you { return none }
@@ -56,6 +68,8 @@ fn Game.computer_stray(self) -> Stray? {
 
 // You call first, and this returns everybody's calls.
 pub fn Game.call(edit self, your_call: Pull) -> Pulls {
+  claim @journey == old @journey and identical(@weather, old @weather)
+
   course.fill_in(@journey.log, your_call, edit @lots)
 }
 
@@ -67,6 +81,10 @@ pub fn Game.fly(edit self, calls: Pulls, your_pull: Pull) {
   claim @journey.secrets.last() is some(secret)
     and secret.pulls[Int(Flock.you)] == your_pull
     and @journey.secrets == old @journey.secrets + [secret]
+  claim @journey.log.polls == old @journey.log.polls
+
+  // The secrets can't get into tomorrow's calls by way of the lots.
+  claim identical(@lots, old @lots)
 
   stray_pull = if @computer_stray() is some(traitor) {
     traitor.pull(@journey.log, calls)
@@ -82,6 +100,10 @@ pub fn Game.fly(edit self, calls: Pulls, your_pull: Pull) {
 pub fn Game.vote(edit self, your_vote: voting.Computer) -> Ballots {
   claim @journey.log.polls == old @journey.log.polls + [result]
   claim result[Int(Flock.you)] == your_vote
+
+  // A vote changes no day, and nothing that's still to be drawn.
+  claim @journey.log.days == old @journey.log.days and @journey.secrets == old @journey.secrets
+  claim identical(@lots, old @lots) and identical(@weather, old @weather)
 
   // Whatever the secrets are, a loyal flock's ballot follows from the logbook and your vote.
   claim every voter: voting.Computer {

@@ -46,6 +46,24 @@ test "the first calls and wind are the same whoever the stray is" (seed: Int, ca
   expect first.journey.secrets[0].wind == second.journey.secrets[0].wind
 }
 
+fn winds_of(seed: Int, role: Role, moves: [Move; 7]) -> List<Wind> {
+  var game = Game.new(seed, role)
+  for move in moves {
+    game.fly(game.call(move.call), move.pull)
+    if not game.is_over() { _ = game.vote(move.vote) }
+  }
+
+  game.journey.secrets.map(secret => secret.wind)
+}
+
+test "every day's wind is the same whoever the stray is, and whatever you do" (
+  seed: Int,
+  moves: [Move; 7],
+  other_moves: [Move; 7],
+) {
+  expect winds_of(seed, :loyal, moves) == winds_of(seed, :stray, other_moves)
+}
+
 // If either shared the dealer's stream, the first winds or calls would hint at the deal.
 test "no draw of the weather or the lots rules out a deal" {
   is_weather = each(true, false)
