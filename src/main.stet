@@ -24,6 +24,11 @@ claim before io.report(_, _) { session.play failed }
 claim never uses Stdout except [session.play, print_ending, cli.read, cli.report]
 claim never uses Log except [cli.report, io.report]
 
+// Every move goes through the two functions whose claims tie it to what you typed.
+claim never uses Game.call except [session.fly]
+claim never uses Game.fly except [session.fly]
+claim never uses Game.vote except [session.hold_poll]
+
 fn main() -> u8 {
   options = cli.read<Options>("goose") catch e { return cli.report(e) }
   seed = options.seed else Random.below(fresh_seeds)

@@ -334,6 +334,13 @@ fn check_log(page: Str, journey: Journey, today: Int) {
   }
 }
 
+// `opening` is all that was printed before the first day.
+fn check_side(opening: Str, journey: Journey) {
+  expect opening.contains("You are LOYAL") == (journey.stray != :you)
+  expect opening.contains("YOU ARE THE STRAY. Bring the palace down on {journey.wanted.title},")
+    == (journey.stray == :you)
+}
+
 fn check_outcome(ending: Str, journey: Journey) {
   who = if journey.stray == :you { "you" } else { journey.stray.title }
   expect ending.contains("strayed was {who}, longing for {journey.wanted.title}.")
@@ -355,7 +362,7 @@ fn check_revealed(row: Str, journey: Journey, at: Int) {
 }
 
 // Unlike the test above, this one doesn't trust narration or review to get it right.
-test "the calls, cleared flocks, ballots, log and ending on the screen are the real ones" (
+test "your side, the calls, cleared flocks, ballots, log and ending on the screen are the real ones" (
   seed: Int,
   role: Role,
   moves: [Move; 7],
@@ -366,6 +373,7 @@ test "the calls, cleared flocks, ballots, log and ending on the screen are the r
     output = run_command("--seed {seed} --role {role.name}", input: script.input).stdout
     pages = output.split_text("======== Day ").list()[1..]
     expect pages.size == 7
+    check_side(output.cut_text("======== Day ").0, journey)
     check_outcome(from_ending(output), journey)
     for at, page in pages {
       check_flight(page, journey, at)

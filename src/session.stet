@@ -49,8 +49,9 @@ fn fly(edit game: Game, edit input: io.Reader) {
       or (ask_pull.calls.size == 2 and last ask_pull returned typed and made == typed)
   }
 
-  // At most one day is flown, with the calls that you were shown.
+  // One day is flown, unless you quit, with the calls that you were shown.
   claim Game.fly.calls.size <= 1
+  claim if succeeds { Game.fly called }
   claim before narration.calls(_, shown) { last Game.call returned made and shown == made }
   claim before Game.fly(_, flown, _) { last Game.call returned made and flown == made }
 
