@@ -3,8 +3,17 @@
 ## Open questions
 - **May a loyal player lie?** SPEC.md lets you choose your real pull in private, and doesn't say that
   only the stray may. So you may, whichever side you're on. Loyal computer flocks always keep their
-  word, and they allow for your not keeping yours before they clear anybody.
+  word, and they allow for your not keeping yours before they clear anybody. So when you're the
+  stray, nobody is ever cleared: your lie could explain any gap. If only the stray could lie, a gap
+  would clear flocks for everybody alike, and the balance would have to be measured again.
 - **May the player be the stray?** SPEC.md doesn't say. You're as likely to be as any other flock.
+- **Should "wingbeats to spare" be the best case?** It adds up the leeway on both axes, so it falls
+  by one for each beat that's lost. But a lie on the last day can put all of its loss on one axis,
+  and then losing 5 beats can lose a game that had 6 to spare. The help warns of that. The
+  alternative is to show a figure for each axis.
+- **Does the game have to hold out against a program that times it?** A day takes about a millisecond
+  longer when a computer stray is working than when it rests. No person could notice, but a script
+  can. The alternative is to pad each day to a fixed time.
 
 ## Rules that must always hold
 1. The palace moves by exactly the sum of the working flocks' pulls and the wind. A resting flock

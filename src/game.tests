@@ -27,6 +27,10 @@ test "the rules hold through a whole game, whatever you do" (
     south += secret.wind.south
     expect game.journey.log.position() == sky.Vector { east, south }
     expect not evidence.is_cleared(game.journey.log.days, game.journey.stray)
+    if role == :stray {
+      expect not Flock.all.any(flock => game.view().is_cleared(flock))
+    }
+
     expect game.journey.is_over() == (at == 6)
     if game.journey.is_over() { break }
 

@@ -11,8 +11,12 @@ Each day:
          on each axis. A bigger gap between calls and drift means a lie.
   VOTE   for a flock to rest tomorrow, where it can do no harm. You go first.
 
-Each beat that a lie costs is one less to spare. A flock is cleared when no
-pull of its own could have made a gap. But beware: a clever stray flies true
-while an innocent flock rests, and saves its worst for the last day.
+Each beat that a lie costs is one less to spare, but ending more than 10 short
+of Lake Halcyon on either axis misses it, however many were spare.
+
+A flock is cleared when no pull of its own could have made a gap. The others
+allow for your lying too, so they may suspect a flock that you've cleared, and
+if you're the stray, they can't clear anybody. Beware: a clever stray flies
+true while an innocent flock rests, and saves its worst for the last day.
 
 At any question, you can type help, map, log or quit.
