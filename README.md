@@ -31,8 +31,9 @@ lie when somebody else's call fits the gap, and fly true while they rest.
 - **Secrets.** The code that talks to you can't read the secrets, and the code that plays the other
   flocks can't print. The ending and the seed are printed only once you've stopped playing. Until
   then, your view of the flight is the same for any secrets that fit the log, your pulls and your
-  side, and the calls depend only on the log, your call and the lots. That the lots and the wind
-  don't hint at the deal is only tested. The stray's own pulls and votes can still betray it.
+  side. The calls depend only on the log, your call and the lots, which no pull or vote touches.
+  That the lots and the wind don't hint at the deal is only tested. The stray's own pulls and votes
+  can still betray it, and so can the time that a day takes, to a program that measures it.
 - **Clearing.** A flock is on your cleared list exactly when there's been a day whose drift it
   couldn't have caused. So it stays there, and the real stray is never cleared, for you or for the
   others, even if you lie. Printing the list is only tested.
@@ -44,6 +45,9 @@ lie when somebody else's call fits the gap, and fly true while they rest.
   No flock got more votes than the one that rests, and a tie goes to the one that was named first.
 - **The ballots that you're shown.** The table that's printed after a poll has a row for each flock,
   with the ballot that it cast. Lining up the table, and the sentence under it, are only tested.
+- **The reasons.** The log bears out the reason that's chosen for a flock's vote: a quiet rest was a
+  day when the suspect rested and the wind could have made the gap, and a gap that's cited was there.
+  That it's the best reason, and the words that it's put in, are only tested.
 - **The landing.** The lake that's chosen for a position is the nearest one. Ties, who wins and what
   the ending says are only tested.
 
@@ -52,10 +56,11 @@ and sums are in range, is checked at run time wherever the compiler hasn't prove
 
 ## What's only tested
 - The screen, over whole generated games. Nothing is printed before the ending but what you could
-  know. The calls, drifts, cleared flocks, ballots and log are the real ones, and so are the ending's
-  pulls, winds and outcome. A mistake or a command costs no turn.
-- The calls, the weighing of suspects, the flocks' remarks and the stray's lies.
-- The odds of each deal and each wind.
+  know. Your side, the calls, drifts, cleared flocks, ballots and log are the real ones, and so are
+  the ending's pulls, winds and outcome. A mistake or a command costs no turn.
+- The morning's word on whether Lake Halcyon is still in reach, against a search for a way there.
+- The calls, the weighing of suspects and the stray's lies.
+- The odds of each deal and each wind, and that there are too many fresh seeds to try them all.
 - The balance, with scripted players who always call `sse`. A loyal player wins about 45% by voting
   at random and 76% by reading the gaps. A stray wins about 41% by lying every day and 72% by
   choosing when. That's over seeds 0 to 19,999. The tests hold the first 500 to within four points.
