@@ -4,6 +4,7 @@ import ./course
 import ./evidence
 import ./journey { Journey }
 import ./logbook { Ballots, Flock, Pulls }
+import ./lookout
 import ./sky { Lake, Pull, Wind, WrongLake }
 import ./stray { Stray }
 import ./view { View }
@@ -14,16 +15,17 @@ pub type Role = loyal | stray
 // The journey is private, and only `end` gives it out. A game can't be copied, so nobody can end a
 // copy to peek, and then play on.
 //
-// The weather and the lots for the calls have generators of their own, so that what you see of
-// them doesn't depend on the secrets.
-pub unique type Game { journey: Journey, caution: F64, weather: Rng, lots: Rng }
+// The weather, the lots for the calls and those for the watch have generators of their own, so that
+// what you see of them doesn't depend on the secrets.
+pub unique type Game { journey: Journey, caution: F64, weather: Rng, lots: Rng, watch_lots: Rng }
   // There's one deal from start to finish.
   claim every method {
     @journey.stray == old @journey.stray and @journey.wanted == old @journey.wanted
   }
 
-// Each of these draws from a different one of the seed's generators.
-type Stream = deal | weather | lots
+// Each of these draws from a different one of the seed's generators. A new one goes at the end, so
+// that a seed keeps its deal and its winds.
+type Stream = deal | weather | lots | watch_lots
 
 fn generator(seed: Int, stream: Stream) -> Rng { random.stream(seed, Int(stream)) }
 
@@ -43,6 +45,7 @@ pub fn Game.new(seed: Int, role: Role?) -> Game {
     caution: least_caution + dealer.float() * (most_caution - least_caution),
     weather: generator(seed, :weather),
     lots: generator(seed, :lots),
+    watch_lots: generator(seed, :watch_lots),
   }
 }
 
@@ -73,13 +76,15 @@ pub fn Game.call(edit self, your_call: Pull) -> Pulls {
   course.fill_in(@journey.log, your_call, edit @lots)
 }
 
-pub fn Game.fly(edit self, calls: Pulls, your_pull: Pull) {
-  // It adds one day, with these calls and your pull, and changes no earlier one.
+// `your_watch` is the flock that you watch, if you're the lookout.
+pub fn Game.fly(edit self, calls: Pulls, your_pull: Pull, your_watch: voting.Computer? = none) {
+  // It adds one day, with these calls, your pull and your watch, and changes no earlier one.
   claim @journey.log.days.last() is some(day)
     and day.calls == calls
     and @journey.log.days == old @journey.log.days + [day]
   claim @journey.secrets.last() is some(secret)
     and secret.pulls[Int(Flock.you)] == your_pull
+    and (old @journey.log.next_lookout() != :you or secret.watched == your_watch)
     and @journey.secrets == old @journey.secrets + [secret]
   claim @journey.log.polls == old @journey.log.polls
 
@@ -92,8 +97,14 @@ pub fn Game.fly(edit self, calls: Pulls, your_pull: Pull) {
     your_pull
   }
 
+  watched: Flock? = match @journey.log.next_lookout() {
+    none => none
+    some(:you) => your_watch
+    some(flock) => lookout.pick(@journey.log, flock, edit @watch_lots)
+  }
+
   wind = Wind { east: sky.gusts[@weather.below(4)], south: sky.gusts[@weather.below(4)] }
-  @journey.fly(calls, your_pull, stray_pull, wind)
+  @journey.fly(calls, your_pull, stray_pull, wind, watched)
 }
 
 // You vote first, and the others follow.
@@ -131,12 +142,18 @@ pub fn Game.vote(edit self, your_vote: voting.Computer) -> Ballots {
   ballots
 }
 
-// Two games look the same to you if they agree on the logbook, your own pulls and your side. It
-// makes no difference which computer flock strays, where to, how it pulled or what the wind was.
+// Two games look the same to you if they agree on the logbook, your own pulls, the pulls that you
+// watched and your side. It makes no difference which computer flock strays, where to, how it
+// pulled unwatched, what the wind was or what another lookout saw.
 pub proof fn the_view_keeps_secrets(first: Game, second: Game) {
   require first.journey.log == second.journey.log
   require every at, secret in first.journey.secrets {
     secret.pulls[Int(Flock.you)] == second.journey.secrets[at].pulls[Int(Flock.you)]
+  }
+
+  require every at, secret in first.journey.secrets {
+    first.journey.log.days[at].resting != :you
+      or secret.sighting() == second.journey.secrets[at].sighting()
   }
 
   require (first.journey.stray == :you) == (second.journey.stray == :you)

@@ -1,7 +1,7 @@
 import ./logbook { Logbook }
 import ./suspicion
 
-data Move { call: Pull, pull: Pull, vote: voting.Computer }
+data Move { call: Pull, pull: Pull, watch: voting.Computer, vote: voting.Computer }
 
 test "the rules hold through a whole game, whatever you do" (
   seed: Int,
@@ -11,7 +11,7 @@ test "the rules hold through a whole game, whatever you do" (
   var game = Game.new(seed, role), east = 0, south = 0
   expect (game.journey.stray == :you) == (role == :stray)
   for at, move in moves {
-    game.fly(game.call(move.call), move.pull)
+    game.fly(game.call(move.call), move.pull, move.watch)
     day = game.journey.log.days[at]
     secret = game.journey.secrets[at]
     for flock in Flock.all {
@@ -21,6 +21,11 @@ test "the rules hold through a whole game, whatever you do" (
       if flock != :you and flock != game.journey.stray { expect pull == day.calls[Int(flock)] }
       east += pull.east
       south += pull.south
+    }
+
+    expect (secret.watched is not none) == (1 <= at <= 5)
+    if secret.watched is some(watched) {
+      expect watched != day.resting and (day.resting != :you or watched == move.watch)
     }
 
     east += secret.wind.east
@@ -53,7 +58,7 @@ test "the first calls and wind are the same whoever the stray is" (seed: Int, ca
 fn winds_of(seed: Int, role: Role, moves: [Move; 7]) -> List<Wind> {
   var game = Game.new(seed, role)
   for move in moves {
-    game.fly(game.call(move.call), move.pull)
+    game.fly(game.call(move.call), move.pull, move.watch)
     if not game.is_over() { _ = game.vote(move.vote) }
   }
 
@@ -68,13 +73,13 @@ test "every day's wind is the same whoever the stray is, and whatever you do" (
   expect winds_of(seed, :loyal, moves) == winds_of(seed, :stray, other_moves)
 }
 
-// If either shared the dealer's stream, the first winds or calls would hint at the deal.
+// If one shared the dealer's stream, the first winds, calls or watches would hint at the deal.
 test "no draw of the weather or the lots rules out a deal" {
-  is_weather = each(true, false)
+  which = each(0..3)
   var seen = Set<(Flock, Lake, Int, Int)>()
   for seed in 0..2000 {
     game = Game.new(seed, none)
-    var rng = if is_weather { copy game.weather } else { copy game.lots }
+    var rng = copy [game.weather, game.lots, game.watch_lots][which]
     for at in 0..5 {
       seen.add((game.journey.stray, game.journey.wanted, at, rng.below(4)))
     }
@@ -118,7 +123,7 @@ const usual = Pull { east: 1, south: 2 }
 const west = Pull { east: -3, south: 0 }
 const north = Pull { east: 0, south: -3 }
 
-fn prime_suspect(log: Logbook) -> Flock {
+fn prime_suspect(log: Logbook) -> voting.Computer {
   weights = suspicion.weigh(log.days)
   voting.computers.max_by(flock => weights[Int(flock)]) else panic("there are five")
 }
@@ -146,6 +151,16 @@ fn fit_for_you(log: Logbook, suspect: Flock) -> F64 {
   fit
 }
 
+// The flock that you watch, or vote for.
+fn target(view: View, style: Style, edit dice: Rng) -> voting.Computer {
+  match style {
+    :careless => voting.computers[dice.below(5)]
+    :sharp =>
+      voting.computers.max_by(flock => fit_for_you(view.log, flock)) else panic("there are five")
+    :honest | :brazen | :cunning => prime_suspect(view.log)
+  }
+}
+
 fn played(seed: Int, style: Style) -> Journey {
   // The dice need a stream that the game doesn't use. `random.new(seed)` would be the dealer's.
   var game = Game.new(seed, style.role), dice = random.stream(seed, Stream.all.size)
@@ -159,18 +174,10 @@ fn played(seed: Int, style: Style) -> Journey {
         Stray { flock: :you, wanted, caution: least_caution }.pull(game.journey.log, calls)
     }
 
-    game.fly(calls, pull)
+    game.fly(calls, pull, target(game.view(), style, edit dice))
     if game.journey.is_over() { return game.journey }
 
-    log = game.journey.log
-    vote: Flock = match style {
-      :careless => voting.computers[dice.below(5)]
-      :sharp =>
-        voting.computers.max_by(flock => fit_for_you(log, flock)) else panic("there are five")
-      :honest | :brazen | :cunning => prime_suspect(log)
-    }
-
-    _ = game.vote(vote)
+    _ = game.vote(target(game.view(), style, edit dice))
   }
 }
 

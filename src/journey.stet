@@ -1,11 +1,17 @@
 // The whole truth about a flight: the public logbook, and the secrets behind it.
 import ./evidence
-import ./logbook { Ballots, Day, Flock, Logbook, Pulls }
+import ./logbook { Ballots, Day, Flock, Logbook, Pulls, Sighting }
 import ./sky { Lake, Pull, Wind, WrongLake }
 import ./view { View }
 
-// What really moved the palace on one day.
-pub data Secret { pulls: Pulls, wind: Wind }
+// What really moved the palace on one day, and whose rope the lookout watched, if there was one.
+pub data Secret { pulls: Pulls, wind: Wind, watched: Flock? = none }
+
+// All that the lookout learned.
+pub fn Secret.sighting(self) -> Sighting? {
+  flock = try @watched
+  Sighting { flock, pull: @pulls[Int(flock)] }
+}
 
 pub type Journey {
   pub readonly stray: Flock,
@@ -46,12 +52,22 @@ pub fn Journey.is_over(self) -> Bool { @log.days.size == logbook.day_count }
 pub fn Journey.is_time_to_fly(self) -> Bool { @log.polls.size == @log.days.size }
 
 // Flies one day. If you're the stray, `stray_pull` is ignored, as is a resting flock's pull.
-pub fn Journey.fly(edit self, calls: Pulls, your_pull: Pull, stray_pull: Pull, wind: Wind) {
+pub fn Journey.fly(
+  edit self,
+  calls: Pulls,
+  your_pull: Pull,
+  stray_pull: Pull,
+  wind: Wind,
+  watched: Flock? = none,
+) {
   require @is_time_to_fly()
+  require (watched is none) == (@log.next_lookout() is none)
+  require watched is none or watched != @log.resting()
   claim @log.days.size == old @log.days.size + 1
   claim @log.days.last() is some(day) and day.calls == calls and day.resting == old @log.resting()
   claim @secrets.last() is some(secret)
     and secret.wind == wind
+    and secret.watched == watched
     and secret.pulls[Int(Flock.you)] == your_pull
     and (@stray == :you or secret.pulls[Int(@stray)] == stray_pull)
   claim @secrets[..old @secrets.size] == old @secrets
@@ -64,7 +80,7 @@ pub fn Journey.fly(edit self, calls: Pulls, your_pull: Pull, stray_pull: Pull, w
   pulls[Int(Flock.you)] = your_pull
   drift = logbook.total(pulls, resting).plus(wind.vector())
   @log.days.push(Day { resting, calls, drift })
-  @secrets.push(Secret { pulls, wind })
+  @secrets.push(Secret { pulls, wind, watched })
 }
 
 pub fn Journey.record_poll(edit self, ballots: Ballots) {
@@ -91,13 +107,29 @@ pub fn Journey.has_won(self, flock: Flock) -> Bool {
 
 fn Journey.your_pulls(self) -> List<Pull> { @secrets.map(secret => secret.pulls[Int(Flock.you)]) }
 
+fn Journey.your_sightings(self) -> List<Sighting?> {
+  List.filled_by(@secrets.size, at => {
+    if @log.days[at].resting == :you { @secrets[at].sighting() } else { none }
+  })
+}
+
 pub fn Journey.view(self) -> View {
   // You see your own pulls, and the stray's lake only if you're the stray.
   claim result.log == @log and (result.wanted is none) == (@stray != :you)
   claim if @stray == :you { result.wanted == @wanted }
   claim every at, pull in result.your_pulls { pull == @secrets[at].pulls[Int(Flock.you)] }
 
-  View { log: @log, your_pulls: @your_pulls(), wanted: if @stray == :you { @wanted } else { none } }
+  // Of the other flocks' pulls, you see just the one that you watched on each day that you rested.
+  claim every at, seen in result.your_sightings {
+    seen == if @log.days[at].resting == :you { @secrets[at].sighting() } else { none }
+  }
+
+  View {
+    log: @log,
+    your_pulls: @your_pulls(),
+    your_sightings: @your_sightings(),
+    wanted: if @stray == :you { @wanted } else { none },
+  }
 }
 
 // A day never rules out a suspect if there's any way for that suspect to have caused it.

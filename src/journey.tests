@@ -14,7 +14,7 @@ test "a resting stray moves nothing" {
   var journey = Journey.new(:snow, :westmere)
   journey.fly([south; 6], south, south, calm)
   journey.record_poll([Flock.snow; 6])
-  journey.fly([south; 6], south, west, calm)
+  journey.fly([south; 6], south, west, calm, :canada)
   expect journey.log.days[1].resting == :snow
   expect journey.log.position() == Vector { east: 0, south: 33 }
 }
@@ -23,7 +23,7 @@ test "a resting stray moves nothing" {
 fn fly_to_the_end(pull: Pull, wanted: WrongLake) -> Journey {
   var journey = Journey.new(:snow, wanted)
   loop {
-    journey.fly([pull; 6], pull, pull, calm)
+    journey.fly([pull; 6], pull, pull, calm, journey.log.next_lookout().map(_ => Flock.snow))
     if journey.is_over() { return journey }
     journey.record_poll([Flock.canada; 6])
   }
@@ -38,4 +38,16 @@ test "a side wins only on its own lake" {
 
   nowhere = fly_to_the_end(south, :northwater)
   expect not nowhere.has_won(:snow) and not nowhere.has_won(:you)
+}
+
+test "you see the one pull that you watched, and none that another lookout did" {
+  resting = each(Flock.you, Flock.greylag)
+  watched = each(Flock.canada, Flock.snow)
+  var journey = Journey.new(:snow, :westmere)
+  journey.fly([south; 6], south, west, calm)
+  journey.record_poll([resting; 6])
+  journey.fly([south; 6], south, west, calm, watched)
+
+  seen = Sighting { flock: watched, pull: if watched == :snow { west } else { south } }
+  expect journey.view().your_sightings == [none, if resting == :you { seen } else { none }]
 }

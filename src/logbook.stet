@@ -21,6 +21,9 @@ pub type Ballots = [Flock; flock_count]
 // Nobody rests on the first day.
 pub data Day { resting: Flock?, calls: Pulls, drift: Vector }
 
+// One working flock's pull, as a lookout saw it.
+pub data Sighting { flock: Flock, pull: Pull }
+
 // A poll follows each day but the last, and chooses who rests on the next.
 pub data Logbook { days: List<Day> = [], polls: List<Ballots> = [] }
 
@@ -62,6 +65,11 @@ pub fn elected(ballots: Ballots) -> Flock {
 pub fn Logbook.resting(self) -> Flock? { elected(try @polls.last()) }
 
 pub fn Logbook.days_left(self) -> Int { day_count - @days.size }
+
+// Who keeps lookout on the day that's about to be flown. On the last, there's no vote to report to.
+pub fn Logbook.next_lookout(self) -> Flock? {
+  if @days_left() > 1 { @resting() } else { none }
+}
 
 pub fn Logbook.position(self) -> Vector {
   Vector { east: @days.sum(day => day.drift.east), south: @days.sum(day => day.drift.south) }

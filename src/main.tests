@@ -11,9 +11,10 @@ import ./voting
 
 fn with_tool(scene: fn()) { scenarios.run(main, autostart: false, scene) }
 
-// Enter is a pull and never a vote, and "g" is a vote and never a pull. So these lines play a whole
-// game, keeping your word and voting for Greylag, whether or not you're sent to rest.
-fn whole_game() -> Text { "\n\ng\n".repeat(7) }
+// Enter is a pull and never a flock, and "g" is a flock and never a pull. So these lines play a
+// whole game, keeping your word, and watching and voting for Greylag, whether or not you're sent to
+// rest.
+fn whole_game() -> Text { "\n\ng\n".repeat(12) }
 
 fn from_ending(output: Str) -> Str { output.cut_text("== The end ==").1 else panic("no ending") }
 
@@ -98,6 +99,24 @@ test "no flock says that a day with a lie in it went smoothly" with scenarios {
   })
 }
 
+// In this game you rest on day 2, when Barnacle calls sse, and Greylag calls eee and pulls nnn.
+fn as_lookout(replies: Str) -> Text { loyal_game(1, "sse,sse,c,{replies}") }
+
+test "as the lookout, you see the real pull of the flock that you watch" with scenarios {
+  with_tool(() => {
+    expect labeled(as_lookout("g,"), "You saw") == ["Greylag pull nnn."]
+    expect labeled(as_lookout("b,"), "You saw") == ["Barnacle pull sse."]
+  })
+}
+
+test "quitting at the watch question reveals the days before it" with scenarios {
+  with_tool(() => {
+    output = as_lookout("quit,")
+    expect output.contains("> Whose rope do you watch? (b, c, g, p or s)\n\n======== The end")
+    expect labeled(from_ending(output), "1 ").size == 1 and labeled(from_ending(output), "2 ") == []
+  })
+}
+
 test "a question is shown before the game waits for its answer" with scenarios {
   with_tool(() => {
     process = start_command("--seed 5")
@@ -177,7 +196,7 @@ test "the pulls and winds in the ending add up to the drifts that were shown" wi
   })
 }
 
-data Move { call: Pull, pull: Pull, vote: voting.Computer }
+data Move { call: Pull, pull: Pull, watch: voting.Computer, vote: voting.Computer }
 
 // What to type, and all that should be printed in reply.
 data Script { input: Text = "", screen: Text = "" }
@@ -210,11 +229,19 @@ fn rehearse(seed: Int, role: Role, moves: [Move; 7]) -> (Script, Journey) {
     script.show(narration.calls(morning.log, calls))
     question = "What do you really pull, in secret? (Enter for {move.call.letters()})"
     script.answer_pull(morning, question, move.pull)
-    game.fly(calls, move.pull)
+    is_lookout = morning.log.resting() == :you and morning.log.days.size < 6
+    if is_lookout {
+      watch = move.watch.name
+      script.answer(morning, "Whose rope do you watch? (b, c, g, p or s)", :no_such_flock, watch)
+    }
+
+    game.fly(calls, move.pull, move.watch)
 
     evening = game.view()
     script.show(narration.evening(evening))
     if game.is_over() { break }
+
+    if evening.your_sightings.last() is some(some(seen)) { script.show(narration.sighting(seen)) }
 
     script.show(narration.suspects(evening))
     script.answer(
@@ -293,6 +320,14 @@ fn check_flight(page: Str, journey: Journey, at: Int) {
   expect cells(labeled(page, "Calls")[0]) == called_cells(day)
 
   expect labeled(page, "Drifted")[0] == day.drift.words()
+
+  seen = if day.resting == :you { journey.secrets[at].watched } else { none }
+  expect labeled(page, "You saw")
+    == if seen is some(flock) {
+      ["{flock.title} pull {journey.secrets[at].pulls[Int(flock)].letters()}."]
+    } else {
+      []
+    }
 
   for needs in labeled(page, "Needs") {
     for flock in voting.computers {

@@ -1,7 +1,7 @@
 // The words for each part of a day.
 import unicode
 import ./course
-import ./logbook { Ballots, Flock, Logbook, Pulls }
+import ./logbook { Ballots, Flock, Logbook, Pulls, Sighting }
 import ./sky { Vector }
 import ./suspicion
 import ./view { View }
@@ -117,6 +117,8 @@ fn cover(view: View, at: Int) -> Text {
   shares = Flock.all.map(flock => "{(100.0 * suspicion.share(weights, flock)).to_fixed(0)}%")
   "{verdict}\n{columns([heading(""), ["Doubt"] + shares])}"
 }
+
+pub fn sighting(seen: Sighting) -> Text { "You saw {seen.flock.title} pull {seen.pull.letters()}." }
 
 fn names(flocks: [Flock]) -> Text {
   if flocks.is_empty() { "nobody" } else { flocks.map(flock => flock.title).join(", ") }

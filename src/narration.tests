@@ -10,7 +10,7 @@ fn view_of(your_pull: Pull, across: Int, down: Int) -> View {
   called = [south, south, south, south, south, east]
   drift = logbook.total(called, :canada).plus(Vector { east: across, south: down })
   log = Logbook { days: [Day { resting: :canada, calls: called, drift }] }
-  View { log, your_pulls: [your_pull], wanted: none }
+  View { log, your_pulls: [your_pull], your_sightings: [none], wanted: none }
 }
 
 test "after a lie, you're shown what each flock would have had to pull" {

@@ -10,6 +10,7 @@ pub table Mistake | advice: Str {
   bad_pull        | "A pull is one to three of n, s, e and w, none opposed, as in sse. Or hover."
   no_such_flock   | "Name one of the other flocks. Its first letter will do."
   own_flock       | "You can't vote for your own flock."
+  own_rope        | "You're off the rope today. Name one of the other flocks."
 }
 
 pub fn tidy(line: [u8]) -> Text { line.utf8_lossy().trim().lower_ascii() }
@@ -34,4 +35,13 @@ pub fn vote(reply: Str) -> Computer {
   if reply.is_empty() { fail Mistake.no_such_flock }
   voting.computers.first_where(flock => flock.name.starts_with(reply))
     else fail Mistake.no_such_flock
+}
+
+// A flock is named just as it is for a vote.
+pub fn watch(reply: Str) -> Computer {
+  claim every flock: Computer {
+    (succeeds and result == flock) == (not reply.is_empty() and flock.name.starts_with(reply))
+  }
+
+  vote(reply) catch :own_flock { fail Mistake.own_rope }
 }

@@ -14,3 +14,7 @@ test "a flock's name or its first letter is a vote for it" (flock: Computer) {
 
 expect vote(each("", "sse", "snowy", "x")) fails :no_such_flock
 expect vote("me") fails :own_flock
+
+expect watch(each("g", "grey", "greylag")) == :greylag
+expect watch(each("", "sse", "x")) fails :no_such_flock
+expect watch(each("me", "you")) fails :own_rope

@@ -10,7 +10,7 @@ fn two_days() -> Journey {
   var journey = Journey.new(:snow, :westmere)
   journey.fly([usual; 6], usual, west, Wind { east: 1, south: -1 })
   journey.record_poll([:canada, :canada, :you, :snow, :canada, :canada])
-  journey.fly([usual; 6], south, usual, calm)
+  journey.fly([usual; 6], south, usual, calm, :snow)
   journey
 }
 
@@ -46,7 +46,7 @@ test "the ending shows every pull and wind, and names the stray" {
 fn verdict_after(pull: Pull, stray: Flock, wanted: WrongLake) -> Text {
   var journey = Journey.new(stray, wanted)
   loop {
-    journey.fly([pull; 6], pull, pull, calm)
+    journey.fly([pull; 6], pull, pull, calm, journey.log.next_lookout().map(_ => Flock.snow))
     if journey.is_over() { return verdict(journey) }
     journey.record_poll([Flock.canada; 6])
   }

@@ -44,16 +44,23 @@ fn fly(edit game: Game, edit input: io.Reader) {
       or (ask_pull.calls.size == 1 and last ask_pull returned typed and made == typed)
   }
 
-  claim before Game.fly(_, _, made) {
+  claim before Game.fly(_, _, made, _) {
     (old game).view().log.resting() == :you
       or (ask_pull.calls.size == 2 and last ask_pull returned typed and made == typed)
+  }
+
+  // If you're the lookout, you watch the flock that you just named.
+  claim before replies.watch(reply) { was_just_typed(reply) }
+  claim before Game.fly(_, _, _, watched) {
+    (old game).view().log.next_lookout() != :you
+      or (last replies.watch returned typed and watched == typed)
   }
 
   // One day is flown, unless you quit, with the calls that you were shown.
   claim Game.fly.calls.size <= 1
   claim if succeeds { Game.fly called }
   claim before narration.calls(_, shown) { last Game.call returned made and shown == made }
-  claim before Game.fly(_, flown, _) { last Game.call returned made and flown == made }
+  claim before Game.fly(_, flown, _, _) { last Game.call returned made and flown == made }
 
   view = game.view()
   is_resting = view.log.resting() == :you
@@ -74,8 +81,22 @@ fn fly(edit game: Game, edit input: io.Reader) {
     ask_pull(edit input, view, "What do you really pull, in secret?", call)
   }
 
-  game.fly(calls, pull)
+  watched: voting.Computer? = if view.log.next_lookout() == :you {
+    ask(
+      edit input,
+      view,
+      "Whose rope do you watch? (b, c, g, p or s)",
+      reply => replies.watch(reply),
+    )
+  } else {
+    none
+  }
+
+  game.fly(calls, pull, watched)
   Console.print(narration.evening(game.view()))
+  if game.view().your_sightings.last() is some(some(seen)) {
+    Console.print(narration.sighting(seen))
+  }
 }
 
 fn hold_poll(edit game: Game, edit input: io.Reader) {

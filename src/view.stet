@@ -1,11 +1,14 @@
 // All that you know during a flight. What's printed before the ending is made from this alone.
 import ./evidence
-import ./logbook { Flock, Logbook }
+import ./logbook { Flock, Logbook, Sighting }
 import ./sky { Pull, Vector, WrongLake }
 
-// `wanted` is none unless you're the stray.
-pub data View { log: Logbook, your_pulls: List<Pull>, wanted: WrongLake? }
-  where your_pulls.size == log.days.size
+pub data View {
+  log: Logbook,
+  your_pulls: List<Pull>,
+  your_sightings: List<Sighting?>,  // A day's is none unless you kept lookout.
+  wanted: WrongLake?,               // This is none unless you're the stray.
+} where your_pulls.size == log.days.size and your_sightings.size == log.days.size
 
 // If you're the stray, what matters is what the others can rule out.
 pub fn View.is_cleared(self, suspect: Flock) -> Bool {

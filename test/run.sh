@@ -2,8 +2,8 @@
 # Plays whole games through the built program, $PROGRAM. It runs in an empty folder.
 set -eu
 
-# Enter is a pull and never a vote, and "g" is a vote and never a pull.
-for day in 1 2 3 4 5 6 7; do printf '\n\ng\n'; done > moves
+# Enter is a pull and never a flock, and "g" is a flock and never a pull. A lookout needs two rounds.
+for round in $(seq 12); do printf '\n\ng\n'; done > moves
 
 # A game with a fresh seed can be played again from the options that it prints.
 "$PROGRAM" < moves > first
