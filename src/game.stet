@@ -87,6 +87,7 @@ pub fn Game.fly(edit self, calls: Pulls, your_pull: Pull, your_watch: voting.Com
     and (old @journey.log.next_lookout() != :you or secret.watched == your_watch)
     and @journey.secrets == old @journey.secrets + [secret]
   claim @journey.log.polls == old @journey.log.polls
+  claim @journey.log.reports == old @journey.log.reports
 
   // The secrets can't get into tomorrow's calls by way of the lots.
   claim identical(@lots, old @lots)
@@ -107,12 +108,37 @@ pub fn Game.fly(edit self, calls: Pulls, your_pull: Pull, your_watch: voting.Com
   @journey.fly(calls, your_pull, stray_pull, wind, watched)
 }
 
+// The lookout reports. `your_report` is the pull that you say you saw, if that's you.
+pub fn Game.report(edit self, your_report: Pull?) {
+  claim @journey.log.reports.last() is some(report)
+    and @journey.log.reports == old @journey.log.reports + [report]
+    and (old @journey.log.reporter() != :you or report.pull == your_report)
+
+  // A report changes no drift, and so clears nobody. Nor does it change tomorrow's calls or wind.
+  claim @journey.log.days == old @journey.log.days and @journey.secrets == old @journey.secrets
+  claim every flock: Flock {
+    @view().is_cleared(flock) == (old self).view().is_cleared(flock)
+  }
+
+  claim @journey.log.polls == old @journey.log.polls
+  claim identical(@lots, old @lots) and identical(@weather, old @weather)
+
+  claimed = if @journey.log.reporter() == :you {
+    your_report else panic("it's your turn to report")
+  } else {
+    @journey.last_sighting().pull
+  }
+
+  @journey.record_report(claimed)
+}
+
 // You vote first, and the others follow.
 pub fn Game.vote(edit self, your_vote: voting.Computer) -> Ballots {
   claim @journey.log.polls == old @journey.log.polls + [result]
   claim result[Int(Flock.you)] == your_vote
 
-  // A vote changes no day, and nothing that's still to be drawn.
+  // A vote changes no day or report, and nothing that's still to be drawn.
+  claim @journey.log.reports == old @journey.log.reports
   claim @journey.log.days == old @journey.log.days and @journey.secrets == old @journey.secrets
   claim identical(@lots, old @lots) and identical(@weather, old @weather)
 

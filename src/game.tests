@@ -1,7 +1,7 @@
 import ./logbook { Logbook }
 import ./suspicion
 
-data Move { call: Pull, pull: Pull, watch: voting.Computer, vote: voting.Computer }
+data Move { call: Pull, pull: Pull, watch: voting.Computer, report: Pull, vote: voting.Computer }
 
 test "the rules hold through a whole game, whatever you do" (
   seed: Int,
@@ -39,10 +39,23 @@ test "the rules hold through a whole game, whatever you do" (
     expect game.journey.is_over() == (at == 6)
     if game.journey.is_over() { break }
 
+    if secret.watched is some(watched) {
+      game.report(move.report)
+      report = game.journey.log.report_on(at) else panic("the lookout has reported")
+      expect report.flock == watched
+      if day.resting == :you {
+        expect report.pull == move.report
+      } else if day.resting != game.journey.stray {
+        expect report.pull == secret.pulls[Int(watched)]
+      }
+    }
+
     ballots = game.vote(move.vote)
     expect Flock.all.all(voter => ballots[Int(voter)] != voter)
     expect game.journey.log.resting() == logbook.elected(ballots)
   }
+
+  expect game.journey.log.reports.size == 5
 }
 
 test "the first calls and wind are the same whoever the stray is" (seed: Int, call: Pull) {
@@ -59,6 +72,7 @@ fn winds_of(seed: Int, role: Role, moves: [Move; 7]) -> List<Wind> {
   var game = Game.new(seed, role)
   for move in moves {
     game.fly(game.call(move.call), move.pull, move.watch)
+    if game.journey.log.reporter() is not none { game.report(move.report) }
     if not game.is_over() { _ = game.vote(move.vote) }
   }
 
@@ -176,6 +190,9 @@ fn played(seed: Int, style: Style) -> Journey {
 
     game.fly(calls, pull, target(game.view(), style, edit dice))
     if game.journey.is_over() { return game.journey }
+    if game.journey.log.reporter() is not none {
+      game.report(game.view().your_last_sighting()?.pull)
+    }
 
     _ = game.vote(target(game.view(), style, edit dice))
   }

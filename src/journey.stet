@@ -22,6 +22,22 @@ pub type Journey {
   claim @secrets.size == @log.days.size
   claim every at, day in @log.days { explains(@secrets[at], day, @stray) }
 
+  // Each day but the first and the last has a lookout, which rests and watches a working flock.
+  claim @log.polls.size <= @log.days.size <= @log.polls.size + 1 <= logbook.day_count
+  claim every at, day in @log.days {
+    if 0 < at < logbook.day_count - 1 {
+      day.resting is not none and @secrets[at].watched is some(flock) and flock != day.resting
+    } else {
+      @secrets[at].watched is none
+    }
+  }
+
+  // It reports once, before that day's poll.
+  claim @log.polls.size - 1 <= @log.reports.size <= min(max(@log.days.size - 1, 0), 5)
+  claim every at, report in @log.reports {
+    could_report(report, @secrets[at + 1], @log.days[at + 1], @stray)
+  }
+
   // The stray and its lake are the same from start to finish.
   claim every method { @stray == old @stray and @wanted == old @wanted }
 
@@ -33,6 +49,14 @@ pub spec fn explains(secret: Secret, day: Day, stray: Flock) -> Bool {
     and every flock: Flock {
       flock == :you or flock == stray or secret.pulls[Int(flock)] == day.calls[Int(flock)]
     }
+}
+
+// A report names the flock that was really watched, and only you or the stray can make a false one.
+spec fn could_report(report: Sighting, secret: Secret, day: Day, stray: Flock) -> Bool {
+  secret.watched == report.flock
+    and (day.resting == :you
+      or day.resting == stray
+      or report.pull == secret.pulls[Int(report.flock)])
 }
 
 // East and south, added up over all six flocks, less the one that rests.
@@ -83,8 +107,27 @@ pub fn Journey.fly(
   @secrets.push(Secret { pulls, wind, watched })
 }
 
+// What the lookout saw on the day that was just flown.
+pub fn Journey.last_sighting(self) -> Sighting {
+  @secrets.last()?.sighting() else panic("that day had no lookout")
+}
+
+// A loyal computer flock reports what it saw, so `claimed` is ignored unless the lookout is you or
+// the stray.
+pub fn Journey.record_report(edit self, claimed: Pull) {
+  require @log.reporter() is not none
+  claim @log.reports.last() is some(report)
+    and @log.reports == old @log.reports + [report]
+    and (old @log.reporter() != :you or report.pull == claimed)
+  claim @log.days == old @log.days and @log.polls == old @log.polls and @secrets == old @secrets
+
+  seen = @last_sighting()
+  may_lie = @log.reporter() == :you or @log.reporter() == @stray
+  @log.reports.push(if may_lie { Sighting { ..seen, pull: claimed } } else { seen })
+}
+
 pub fn Journey.record_poll(edit self, ballots: Ballots) {
-  require not @is_time_to_fly(), not @is_over()
+  require not @is_time_to_fly(), not @is_over(), @log.reporter() is none
 
   // A vote doesn't move the palace, and nobody has more votes than the flock that it sends to rest.
   claim @log.days == old @log.days and @secrets == old @secrets

@@ -25,6 +25,7 @@ fn fly_to_the_end(pull: Pull, wanted: WrongLake) -> Journey {
   loop {
     journey.fly([pull; 6], pull, pull, calm, journey.log.next_lookout().map(_ => Flock.snow))
     if journey.is_over() { return journey }
+    if journey.log.reporter() is not none { journey.record_report(pull) }
     journey.record_poll([Flock.canada; 6])
   }
 }
@@ -50,4 +51,18 @@ test "you see the one pull that you watched, and none that another lookout did" 
 
   seen = Sighting { flock: watched, pull: if watched == :snow { west } else { south } }
   expect journey.view().your_sightings == [none, if resting == :you { seen } else { none }]
+}
+
+test "only you or the stray can make a false report" {
+  resting = each(Flock.you, Flock.snow, Flock.greylag)
+  var journey = Journey.new(:snow, :westmere)
+  journey.fly([south; 6], south, south, calm)
+  journey.record_poll([resting; 6])
+  journey.fly([south; 6], south, south, calm, :canada)
+  expect journey.log.reporter() == resting
+
+  journey.record_report(west)
+  pull = if resting == :greylag { south } else { west }
+  expect journey.log.report_on(1) == Sighting { flock: :canada, pull }
+  expect journey.log.report_on(0) is none and journey.log.reporter() is none
 }

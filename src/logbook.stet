@@ -21,11 +21,12 @@ pub type Ballots = [Flock; flock_count]
 // Nobody rests on the first day.
 pub data Day { resting: Flock?, calls: Pulls, drift: Vector }
 
-// One working flock's pull, as a lookout saw it.
+// One working flock's pull, as a lookout saw it, or says that it did.
 pub data Sighting { flock: Flock, pull: Pull }
 
-// A poll follows each day but the last, and chooses who rests on the next.
-pub data Logbook { days: List<Day> = [], polls: List<Ballots> = [] }
+// A poll follows each day but the last, and chooses who rests on the next. From the second day on,
+// the resting flock's report comes before it.
+pub data Logbook { days: List<Day> = [], polls: List<Ballots> = [], reports: List<Sighting> = [] }
 
 pub fn workers(resting: Flock?) -> List<Flock> { Flock.all.filter(flock => resting != flock) }
 
@@ -69,6 +70,15 @@ pub fn Logbook.days_left(self) -> Int { day_count - @days.size }
 // Who keeps lookout on the day that's about to be flown. On the last, there's no vote to report to.
 pub fn Logbook.next_lookout(self) -> Flock? {
   if @days_left() > 1 { @resting() } else { none }
+}
+
+// The report about the day at this index. It may be false.
+pub fn Logbook.report_on(self, at: Int) -> Sighting? { @reports.get(at - 1) }
+
+// The lookout of the day that was just flown, if it has yet to report.
+pub fn Logbook.reporter(self) -> Flock? {
+  if @days_left() == 0 or @reports.size >= @days.size - 1 { return none }
+  @days[@days.size - 1].resting
 }
 
 pub fn Logbook.position(self) -> Vector {

@@ -24,9 +24,10 @@ claim before io.report(_, _) { session.play failed }
 claim never uses Stdout except [session.play, print_ending, cli.read, cli.report]
 claim never uses Log except [cli.report, io.report]
 
-// Every move goes through the two functions whose claims tie it to what you typed.
+// Every move goes through the functions whose claims tie it to what you typed.
 claim never uses Game.call except [session.fly]
 claim never uses Game.fly except [session.fly]
+claim never uses Game.report except [session.hear_report]
 claim never uses Game.vote except [session.hold_poll]
 
 fn main() -> u8 {

@@ -109,6 +109,37 @@ test "as the lookout, you see the real pull of the flock that you watch" with sc
   })
 }
 
+test "the lookout reports what it likes, and that clears nobody" with scenarios {
+  with_tool(() => {
+    (replies, words) = each(
+      ("g,,", "You say Greylag pulled nnn, not eee."),
+      ("b,,", "You say Barnacle pulled sse, as called."),
+      ("b,www,", "You say Barnacle pulled www, not sse."),
+    )
+
+    output = as_lookout(replies)
+    expect labeled(output, "Gap").last() == "2 west, 4 north"
+    expect output.contains(
+      "\nLookout: {words}\nCleared: nobody.\nSuspects: Barnacle, Canada, Greylag, Pinkfoot, Snow.\n"
+    )
+  })
+}
+
+test "a lookout's mistakes get advice and the same question, and cost nothing" with scenarios {
+  with_tool(() => {
+    output = as_lookout(",me,x,log,Grey,ssss,ns,map,," + whole_game())
+    watch = "> Whose rope do you watch? (b, c, g, p or s)\n"
+    report = "> What do you report? (Enter for nnn)\n"
+    (no_such, own, bad) = (Mistake.no_such_flock, Mistake.own_rope, Mistake.bad_pull)
+    expect output.contains(
+      "{watch}{no_such.advice}\n{watch}{own.advice}\n{watch}{no_such.advice}\n{watch}  Day"
+    )
+    expect output.contains("{report}{bad.advice}\n{report}{bad.advice}\n{report}  |")
+    expect output.cut_text("\nLookout:").1
+      == as_lookout("g,," + whole_game()).cut_text("\nLookout:").1
+  })
+}
+
 test "quitting at the watch question reveals the days before it" with scenarios {
   with_tool(() => {
     output = as_lookout("quit,")
@@ -196,7 +227,7 @@ test "the pulls and winds in the ending add up to the drifts that were shown" wi
   })
 }
 
-data Move { call: Pull, pull: Pull, watch: voting.Computer, vote: voting.Computer }
+data Move { call: Pull, pull: Pull, watch: voting.Computer, report: Pull, vote: voting.Computer }
 
 // What to type, and all that should be printed in reply.
 data Script { input: Text = "", screen: Text = "" }
@@ -237,12 +268,21 @@ fn rehearse(seed: Int, role: Role, moves: [Move; 7]) -> (Script, Journey) {
 
     game.fly(calls, move.pull, move.watch)
 
-    evening = game.view()
-    script.show(narration.evening(evening))
+    script.show(narration.evening(game.view()))
+    if game.view().your_last_sighting() is some(seen) {
+      script.show(narration.sighting(seen))
+      report_question = "What do you report? (Enter for {seen.pull.letters()})"
+      script.answer(game.view(), report_question, :bad_pull, move.report.letters())
+    }
+
+    if 1 <= morning.log.days.size <= 5 {
+      game.report(move.report)
+      script.show(narration.report(game.view().log))
+    }
+
     if game.is_over() { break }
 
-    if evening.your_sightings.last() is some(some(seen)) { script.show(narration.sighting(seen)) }
-
+    evening = game.view()
     script.show(narration.suspects(evening))
     script.answer(
       evening,
@@ -336,6 +376,25 @@ fn check_flight(page: Str, journey: Journey, at: Int) {
   }
 }
 
+// The report about the day at this index, in the words that should be used for it.
+fn report_words(journey: Journey, at: Int) -> Text {
+  day = journey.log.days[at]
+  watched = journey.secrets[at].watched else panic("nobody was watched")
+  (said, called) = (journey.log.reports[at - 1].pull.letters(), day.calls[Int(watched)].letters())
+  "{day.resting?.title else "Nobody"} says {watched.title} pulled {said}, not {called}."
+    .replace("You says", "You say")
+    .replace("says You", "says you")
+    .replace("not {said}.", "as called.")
+}
+
+fn check_report(page: Str, journey: Journey, at: Int) {
+  if at is 0 | 6 {
+    expect not page.contains("Lookout:") and not page.contains("Whose rope")
+  } else {
+    expect labeled(page, "Lookout:") == [report_words(journey, at)[..]]
+  }
+}
+
 fn check_poll(page: Str, journey: Journey, at: Int) {
   cleared = listing(voting.computers.filter(flock => is_ruled_out(journey, at, flock)))
   suspects = listing(voting.computers.filter(flock => not is_ruled_out(journey, at, flock)))
@@ -397,7 +456,7 @@ fn check_revealed(row: Str, journey: Journey, at: Int) {
 }
 
 // Unlike the test above, this one doesn't trust narration or review to get it right.
-test "your side, the calls, cleared flocks, ballots, log and ending on the screen are the real ones" (
+test "your side, the calls, reports, cleared flocks, ballots, log and ending on the screen are the real ones" (
   seed: Int,
   role: Role,
   moves: [Move; 7],
@@ -412,6 +471,7 @@ test "your side, the calls, cleared flocks, ballots, log and ending on the scree
     check_outcome(from_ending(output), journey)
     for at, page in pages {
       check_flight(page, journey, at)
+      check_report(page, journey, at)
       if at < 6 {
         check_poll(page, journey, at)
         check_log(page, journey, at)

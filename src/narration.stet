@@ -1,7 +1,7 @@
 // The words for each part of a day.
 import unicode
 import ./course
-import ./logbook { Ballots, Flock, Logbook, Pulls, Sighting }
+import ./logbook { Ballots, Day, Flock, Logbook, Pulls, Sighting }
 import ./sky { Vector }
 import ./suspicion
 import ./view { View }
@@ -119,6 +119,22 @@ fn cover(view: View, at: Int) -> Text {
 }
 
 pub fn sighting(seen: Sighting) -> Text { "You saw {seen.flock.title} pull {seen.pull.letters()}." }
+
+// It's given no secret, so a false report reads just like a true one.
+pub fn testimony(day: Day, report: Sighting) -> Text {
+  lookout = day.resting else panic("a lookout is a resting flock")
+  speaker = if lookout == :you { "You say" } else { "{lookout.title} says" }
+  subject = if report.flock == :you { "you" } else { report.flock.title }
+  call = day.calls[Int(report.flock)]
+  contrast = if report.pull == call { "as called" } else { "not {call.letters()}" }
+  "{speaker} {subject} pulled {report.pull.letters()}, {contrast}."
+}
+
+// The report that was just made.
+pub fn report(log: Logbook) -> Text {
+  at = log.days.size - 1
+  "Lookout: {testimony(log.days[at], log.report_on(at) else panic("there's no report yet"))}"
+}
 
 fn names(flocks: [Flock]) -> Text {
   if flocks.is_empty() { "nobody" } else { flocks.map(flock => flock.title).join(", ") }

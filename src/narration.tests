@@ -97,3 +97,13 @@ test "a poll shows every ballot, and explains a tie" {
 
   expect text.ends_with("Canada must rest, with 2 of 6 votes. A tie goes to the first one named.")
 }
+
+test "a report says who saw what, and whether that's what was called" {
+  day = Day { resting: :snow, calls: [south; 6], drift: sky.still }
+  expect testimony(day, Sighting { flock: :canada, pull: south })
+    == "Snow says Canada pulled sss, as called."
+  expect testimony(day, Sighting { flock: :you, pull: sky.hover })
+    == "Snow says you pulled hover, not sss."
+  expect testimony(Day { ..day, resting: :you }, Sighting { flock: :greylag, pull: west })
+    == "You say Greylag pulled www, not sss."
+}

@@ -48,6 +48,7 @@ fn verdict_after(pull: Pull, stray: Flock, wanted: WrongLake) -> Text {
   loop {
     journey.fly([pull; 6], pull, pull, calm, journey.log.next_lookout().map(_ => Flock.snow))
     if journey.is_over() { return verdict(journey) }
+    if journey.log.reporter() is not none { journey.record_report(pull) }
     journey.record_poll([Flock.canada; 6])
   }
 }

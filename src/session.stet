@@ -32,6 +32,7 @@ fn help() -> Text {
 fn play_days(edit game: Game, edit input: io.Reader) {
   loop {
     fly(edit game, edit input)
+    if game.view().log.reporter() is not none { hear_report(edit game, edit input) }
     if game.is_over() { return }
     hold_poll(edit game, edit input)
   }
@@ -94,9 +95,24 @@ fn fly(edit game: Game, edit input: io.Reader) {
 
   game.fly(calls, pull, watched)
   Console.print(narration.evening(game.view()))
-  if game.view().your_sightings.last() is some(some(seen)) {
-    Console.print(narration.sighting(seen))
+}
+
+fn hear_report(edit game: Game, edit input: io.Reader) {
+  // If you're the lookout, the pull that's reported is the one that you just typed.
+  claim before Game.report(_, made) {
+    (old game).view().your_last_sighting() is none
+      or (last ask_pull returned typed and made == typed)
   }
+
+  view = game.view()
+  var your_report: Pull? = none
+  if view.your_last_sighting() is some(seen) {
+    Console.print(narration.sighting(seen))
+    your_report = ask_pull(edit input, view, "What do you report?", seen.pull)
+  }
+
+  game.report(your_report)
+  Console.print(narration.report(game.view().log))
 }
 
 fn hold_poll(edit game: Game, edit input: io.Reader) {

@@ -29,3 +29,6 @@ pub fn View.your_lie(self, at: Int) -> Vector {
   if day.resting == :you { return sky.still }
   @your_pulls[at].vector().minus(day.calls[Int(Flock.you)].vector())
 }
+
+// What you saw on the day that was just flown, if you kept lookout.
+pub fn View.your_last_sighting(self) -> Sighting? { try @your_sightings.last() }
