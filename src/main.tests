@@ -148,6 +148,25 @@ test "quitting at the watch question reveals the days before it" with scenarios 
   })
 }
 
+test "your false report is corrected in your log, and marked in the ending" with scenarios {
+  with_tool(() => {
+    expect labeled(as_lookout("b,www,log,"), "Day 2:") == [
+      "You say Barnacle pulled www, not sse. (You saw sse.)",
+      "You say Barnacle pulled www, not sse. (FALSE: the real pull was sse.)",
+    ]
+  })
+}
+
+test "quitting at the report question reveals that day's pulls, and no report" with scenarios {
+  with_tool(() => {
+    outcome = run_command("--seed 1 --role loyal", input: "sse\nsse\nc\ng\n" + each("quit\n", ""))
+    ending = from_ending(outcome.stdout)
+    expect outcome.exit_code == 0 and not outcome.stdout.contains("You say")
+    expect labeled(ending, "1 ").size == 1 and labeled(ending, "2 ")[0].contains("eee>NNN")
+    expect not ending.contains("report")
+  })
+}
+
 test "a question is shown before the game waits for its answer" with scenarios {
   with_tool(() => {
     process = start_command("--seed 5")
@@ -387,6 +406,14 @@ fn report_words(journey: Journey, at: Int) -> Text {
     .replace("not {said}.", "as called.")
 }
 
+// The same, followed by `correction` and the real pull if the report was false.
+fn corrected_words(journey: Journey, at: Int, correction: Str) -> Text {
+  report = journey.log.reports[at - 1]
+  real = journey.secrets[at].pulls[Int(report.flock)]
+  report_words(journey, at)
+    + if report.pull == real { "" } else { " ({correction} {real.letters()}.)" }
+}
+
 fn check_report(page: Str, journey: Journey, at: Int) {
   if at is 0 | 6 {
     expect not page.contains("Lookout:") and not page.contains("Whose rope")
@@ -425,6 +452,14 @@ fn check_log(page: Str, journey: Journey, today: Int) {
     }
 
     expect cells(labeled(log, "{at + 1} ")[0]) == expected + cells(day.gap().words())
+    expect labeled(log, "Day {at + 1}:").join("")
+      == if at == 0 {
+        ""
+      } else if day.resting == :you {
+        corrected_words(journey, at, "You saw")
+      } else {
+        report_words(journey, at)
+      }
   }
 }
 
@@ -439,6 +474,11 @@ fn check_outcome(ending: Str, journey: Journey) {
   who = if journey.stray == :you { "you" } else { journey.stray.title }
   expect ending.contains("strayed was {who}, longing for {journey.wanted.title}.")
   expect ending.contains("The palace comes down on {journey.landing().title}.")
+
+  for at in 0..7 {
+    expect labeled(ending, "Day {at + 1}:").join("")
+      == if at is 0 | 6 { "" } else { corrected_words(journey, at, "FALSE: the real pull was") }
+  }
 
   goal: sky.Lake = if journey.stray == :you { journey.wanted } else { :halcyon }
   expect ending.contains("YOU WIN") == (journey.landing() == goal)

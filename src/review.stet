@@ -1,12 +1,12 @@
 // Looking back over a flight: the log that you can ask for, and the ending, which reveals all.
 import ./chart
 import ./journey { Journey }
-import ./logbook { Flock }
+import ./logbook { Flock, Logbook, Sighting }
 import ./narration
 import ./sky
 import ./view { View }
 
-// The calls, gaps and ballots so far.
+// The calls, gaps, ballots and reports so far.
 pub fn log(view: View) -> Text {
   if view.log.days.is_empty() { return "The log is empty." }
 
@@ -23,7 +23,25 @@ pub fn log(view: View) -> Text {
     }
   }
 
-  "{narration.columns(rows)}\n{narration.suspects(view)}"
+  reports = report_lines(view.log, view.your_sightings, "You saw")
+  ([narration.columns(rows)] + reports + [narration.suspects(view)]).join("\n")
+}
+
+// A line for each report. `known` has each day's sighting, if the reader may know it, and a report
+// that differs from that is followed by `correction` and the real pull.
+fn report_lines(logged: Logbook, known: [Sighting?], correction: Str) -> List<Text> {
+  var lines = List<Text>()
+  for at, day in logged.days {
+    report = logged.report_on(at) else continue
+    var line = "  Day {at + 1}: {narration.testimony(day, report)}"
+    if known[at] is some(seen) and seen != report {
+      line.add(" ({correction} {seen.pull.letters()}.)")
+    }
+
+    lines.push(line)
+  }
+
+  lines
 }
 
 // Every real pull and every wind.
@@ -65,6 +83,12 @@ pub fn ending(journey: Journey) -> Text {
   var lines: List<Text> = ["======== The end ========", chart.draw(journey.log), ""]
   if not journey.log.days.is_empty() {
     lines.push("Every pull, with a lie shown as call>PULL:\n{true_log(journey)}\n")
+  }
+
+  if not journey.log.reports.is_empty() {
+    sightings = journey.secrets.map(secret => secret.sighting())
+    reports = report_lines(journey.log, sightings, "FALSE: the real pull was")
+    lines.push("Every report:\n{reports.join("\n")}\n")
   }
 
   if journey.is_over() {

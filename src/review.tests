@@ -43,6 +43,18 @@ test "the ending shows every pull and wind, and names the stray" {
   expect ending(two_days()).ends_with("was Snow, longing for Westmere.\nThe flight is abandoned.")
 }
 
+test "the stray's false report is marked in the ending, and not in the log" {
+  var journey = Journey.new(:snow, :westmere)
+  journey.fly([usual; 6], usual, usual, calm)
+  journey.record_poll([Flock.snow; 6])
+  journey.fly([usual; 6], usual, usual, calm, :canada)
+  journey.record_report(south)
+
+  words = "\n  Day 2: Snow says Canada pulled sss, not sse."
+  expect log(journey.view()).contains("{words}\n")
+  expect ending(journey).contains("{words} (FALSE: the real pull was sse.)\n")
+}
+
 fn verdict_after(pull: Pull, stray: Flock, wanted: WrongLake) -> Text {
   var journey = Journey.new(stray, wanted)
   loop {
