@@ -232,3 +232,8 @@ pub proof fn the_stray_is_never_cleared(journey: Journey) {
     possible_suspects_stay(day, journey.stray, journey.secrets[at])
   }
 }
+
+// You're never told that you know an innocent flock to be the stray.
+pub proof fn what_you_know_is_true(journey: Journey) {
+  claim if journey.view().known_stray() is some(known) { known == journey.stray }
+}

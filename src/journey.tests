@@ -66,3 +66,13 @@ test "only you or the stray can make a false report" {
   expect journey.log.report_on(1) == Sighting { flock: :canada, pull }
   expect journey.log.report_on(0) is none and journey.log.reporter() is none
 }
+
+test "you know that a lookout is the stray if it misreports you, whatever you called" {
+  (pulled, reported) = (each(south, west), each(south, west))
+  var journey = Journey.new(:snow, :westmere)
+  journey.fly([south; 6], south, south, calm)
+  journey.record_poll([Flock.snow; 6])
+  journey.fly([south; 6], pulled, south, calm, :you)
+  journey.record_report(reported)
+  expect journey.view().known_stray() == if reported == pulled { none } else { Flock.snow }
+}

@@ -45,6 +45,11 @@ pub fn Day.called(self) -> Vector { total(@calls, @resting) }
 // What the wind and any lies added to the calls.
 pub fn Day.gap(self) -> Vector { @drift.minus(@called()) }
 
+// Whether the sighting has its flock breaking its word.
+pub fn Day.belies_call(self, sighting: Sighting) -> Bool {
+  sighting.pull != @calls[Int(sighting.flock)]
+}
+
 pub fn votes_for(ballots: Ballots, flock: Flock) -> Int { ballots.count(named => named == flock) }
 
 // The flock with the most votes. A tie goes to the one that was named first.

@@ -125,6 +125,18 @@ test "the lookout reports what it likes, and that clears nobody" with scenarios 
   })
 }
 
+test "once you've seen a flock break its word, you know it, whatever you report" with scenarios {
+  with_tool(() => {
+    output = as_lookout("g,{each("", "eee")},log," + whole_game())
+    known = "You know that Greylag is the stray."
+    after_lists = output.split_text("\nSuspects: ").map(rest => rest.lines()[1])[1..]
+    expect after_lists.size == 7 and after_lists[0] != known
+    expect after_lists[1..].all(line => line == known)
+
+    expect not as_lookout("b,{each("", "www")},log,").contains("You know")
+  })
+}
+
 test "a lookout's mistakes get advice and the same question, and cost nothing" with scenarios {
   with_tool(() => {
     output = as_lookout(",me,x,log,Grey,ssss,ns,map,," + whole_game())
@@ -422,12 +434,36 @@ fn check_report(page: Str, journey: Journey, at: Int) {
   }
 }
 
+// Whether, by the evening of the day at this index, you've seen the stray lie or been framed by it.
+fn have_you_caught_it(journey: Journey, last_day: Int) -> Bool {
+  for at in 1..=last_day {
+    (day, secret) = (journey.log.days[at], journey.secrets[at])
+    (stray, you) = (Int(journey.stray), Int(Flock.you))
+    if day.resting == :you and secret.watched == journey.stray {
+      if secret.pulls[stray] != day.calls[stray] { return true }
+    } else if day.resting == journey.stray and secret.watched == :you {
+      if journey.log.reports[at - 1].pull != secret.pulls[you] { return true }
+    }
+  }
+
+  false
+}
+
 fn check_poll(page: Str, journey: Journey, at: Int) {
   cleared = listing(voting.computers.filter(flock => is_ruled_out(journey, at, flock)))
   suspects = listing(voting.computers.filter(flock => not is_ruled_out(journey, at, flock)))
 
+  var lists = "Cleared: {cleared}\nSuspects: {suspects}\n"
+  if have_you_caught_it(journey, at) {
+    lists.add("You know that {journey.stray.title} is the stray.\n")
+  }
+
+  if journey.log.days[..at + 1].any(day => evidence.rules_out(day, :you, none)) {
+    lists.add("The drifts have cleared your flock for everybody.\n")
+  }
+
   // The lists come before the question, and again at the end of the log.
-  expect page.count("Cleared: {cleared}\nSuspects: {suspects}\n> Who must rest") == 2
+  expect page.count("{lists}> Who must rest") == 2
 
   ballots = journey.log.polls[at]
   shown = page.lines().filter(line => line.contains("->")).map(line => cells(line)[..3].join(" "))

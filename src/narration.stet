@@ -1,6 +1,7 @@
 // The words for each part of a day.
 import unicode
 import ./course
+import ./evidence
 import ./logbook { Ballots, Day, Flock, Logbook, Pulls, Sighting }
 import ./sky { Vector }
 import ./suspicion
@@ -143,7 +144,14 @@ fn names(flocks: [Flock]) -> Text {
 pub fn suspects(view: View) -> Text {
   others = Flock.all.filter(flock => flock != :you)
   cleared = names(others.filter(flock => view.is_cleared(flock)))
-  "Cleared: {cleared}.\nSuspects: {names(others.filter(flock => not view.is_cleared(flock)))}."
+  left = names(others.filter(flock => not view.is_cleared(flock)))
+  var text = "Cleared: {cleared}.\nSuspects: {left}."
+  if view.known_stray() is some(stray) { text.add("\nYou know that {stray.title} is the stray.") }
+  if view.wanted is none and evidence.is_cleared(view.log.days, :you) {
+    text.add("\nThe drifts have cleared your flock for everybody.")
+  }
+
+  text
 }
 
 fn ballot_rows(log: Logbook, ballots: Ballots) -> List<List<Text>> {

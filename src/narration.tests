@@ -107,3 +107,8 @@ test "a report says who saw what, and whether that's what was called" {
   expect testimony(Day { ..day, resting: :you }, Sighting { flock: :greylag, pull: west })
     == "You say Greylag pulled www, not sss."
 }
+
+test "you're told when the drifts have cleared you for everybody" {
+  expect suspects(view_of(south, -6, 0))
+    .ends_with("Suspects: Snow.\nThe drifts have cleared your flock for everybody.")
+}

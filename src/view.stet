@@ -32,3 +32,20 @@ pub fn View.your_lie(self, at: Int) -> Vector {
 
 // What you saw on the day that was just flown, if you kept lookout.
 pub fn View.your_last_sighting(self) -> Sighting? { try @your_sightings.last() }
+
+// If you're loyal, a computer flock that you saw break its word, or that falsely reported you. Only
+// the stray does either.
+pub fn View.known_stray(self) -> Flock? {
+  if @wanted is not none { return none }
+
+  for at, day in @log.days {
+    if @your_sightings[at] is some(seen) and day.belies_call(seen) { return seen.flock }
+    if @log.report_on(at) is some(report)
+        and report.flock == :you
+        and report.pull != @your_pulls[at] {
+      return day.resting
+    }
+  }
+
+  none
+}
