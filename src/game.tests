@@ -1,4 +1,4 @@
-import ./logbook { Logbook }
+import ./logbook { Day, Logbook, Sighting }
 import ./suspicion
 
 data Move { call: Pull, pull: Pull, watch: voting.Computer, report: Pull, vote: voting.Computer }
@@ -127,7 +127,7 @@ test "each wind blows as often as the flocks expect it to" {
 // Ways for you to play, for measuring the balance.
 table Style | role: Role {
   careless  | :loyal  // votes at random
-  sharp     | :loyal  // votes for the flock whose calls best fit the gaps
+  sharp     | :loyal  // watches and votes for the flock that best fits the gaps and reports
   honest    | :stray  // never lies
   brazen    | :stray  // lies outright every day
   cunning   | :stray  // plays as a computer stray does
@@ -138,7 +138,7 @@ const west = Pull { east: -3, south: 0 }
 const north = Pull { east: 0, south: -3 }
 
 fn prime_suspect(log: Logbook) -> voting.Computer {
-  weights = suspicion.weigh(log.days)
+  weights = suspicion.weigh(log)
   voting.computers.max_by(flock => weights[Int(flock)]) else panic("there are five")
 }
 
@@ -149,16 +149,31 @@ fn expectation(call: Pull, pull: Pull) -> F64 {
   if pull.waste() > 0 { 0.01 } else { 0.0001 }
 }
 
-// Unlike the flocks, this player knows that its own word was kept.
+// How often it expects this report, if the suspect is the stray and made this pull.
+fn credence(day: Day, report: Sighting?, suspect: Flock, pull: Pull) -> F64 {
+  said = report else return 1.0
+  is_true = said.pull == if said.flock == suspect { pull } else { day.calls[Int(said.flock)] }
+  if day.resting == suspect {
+    return if is_true { 0.6 } else { 0.1 }
+  }
+
+  if is_true { 1.0 } else { 0.0 }
+}
+
+// Unlike the flocks, this player knows that its own word was kept, and that its reports were true.
 fn fit_for_you(log: Logbook, suspect: Flock) -> F64 {
   var fit = 1.0
-  for day in log.days {
+  for at, day in log.days {
+    report = log.report_on(at)
     rest = evidence.unexplained(day, suspect, suspect)
     call = day.calls[Int(suspect)]
     fit *= if day.resting == suspect {
-      rest.wind_chance()
+      rest.wind_chance() * credence(day, report, suspect, call)
     } else {
-      sky.all_pulls.sum(pull => expectation(call, pull) * rest.minus(pull.vector()).wind_chance())
+      sky.all_pulls.sum(pull => {
+        wind = rest.minus(pull.vector())
+        expectation(call, pull) * wind.wind_chance() * credence(day, report, suspect, pull)
+      })
     }
   }
 
@@ -214,8 +229,8 @@ test "a loyal player can lose, and wins more often by reading the gaps" {
   set_time_limit(240s)
   careless = games(:careless, 500)
   sharp = games(:sharp, 500)
-  expect wins_about(45, careless)
-  expect wins_about(76, sharp)
+  expect wins_about(77, careless)
+  expect wins_about(89, sharp)
 
   // A vote that's really random names the stray one time in five, on every day.
   for at in 0..6 {
@@ -227,6 +242,6 @@ test "a loyal player can lose, and wins more often by reading the gaps" {
 test "a player who strays has to lie, and does best to choose when" {
   set_time_limit(240s)
   expect wins(games(:honest, 200)) == 0
-  expect wins_about(41, games(:brazen, 500))
-  expect wins_about(72, games(:cunning, 500))
+  expect wins_about(10, games(:brazen, 500))
+  expect wins_about(26, games(:cunning, 500))
 }

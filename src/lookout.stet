@@ -8,7 +8,7 @@ import ./suspicion
 pub fn pick(log: Logbook, lookout: Flock, edit lots: Rng) -> Flock {
   claim result != lookout
 
-  weights = suspicion.weigh(log.days)
+  weights = suspicion.weigh(log)
   workers = logbook.workers(lookout)
 
   // Only a cornered stray has nobody left to suspect.

@@ -86,7 +86,7 @@ test "beats to spare in the east are no use in the south" with scenarios {
 
 test "the morning holds out no hope of a wind that can't blow" with scenarios {
   with_tool(() => {
-    output = loyal_game(3, "eee,,p,eee,,s,eee,,c,eee,,b,eee,nnn,g,eee,nnn,s,")
+    output = loyal_game(3, "eee,nnn,b,eee,,b,eee,nnn,c,eee,nnn,c,eee,,b,eee,,b,")
     expect labeled(output, "Lake Halcyon is").last() == "23 east, 24 south, and out of reach."
   })
 }
@@ -311,6 +311,7 @@ fn rehearse(seed: Int, role: Role, moves: [Move; 7]) -> (Script, Journey) {
       script.show(narration.report(game.view().log))
     }
 
+    if role == :stray { script.show(narration.doubt(game.view().log)) }
     if game.is_over() { break }
 
     evening = game.view()

@@ -108,15 +108,18 @@ fn deduction(view: View, at: Int) -> Text {
 
 // As the stray, you're shown how the others see it.
 fn cover(view: View, at: Int) -> Text {
-  verdict = if view.log.days[at].gap().beats_beyond_wind() == 0 {
+  if view.log.days[at].gap().beats_beyond_wind() == 0 {
     "To the others, that gap could be just the wind."
   } else {
     "That gap is more than wind, and every neck turns."
   }
+}
 
-  weights = suspicion.weigh(view.log.days)
+// How much the others doubt each flock, given the drifts and the reports.
+pub fn doubt(log: Logbook) -> Text {
+  weights = suspicion.weigh(log)
   shares = Flock.all.map(flock => "{(100.0 * suspicion.share(weights, flock)).to_fixed(0)}%")
-  "{verdict}\n{columns([heading(""), ["Doubt"] + shares])}"
+  columns([heading(""), ["Doubt"] + shares])
 }
 
 pub fn sighting(seen: Sighting) -> Text { "You saw {seen.flock.title} pull {seen.pull.letters()}." }

@@ -36,7 +36,7 @@ test "your own lie isn't blamed on the stray" {
 
 test "as the stray, you're shown how much each flock is doubted" {
   view = View { ..view_of(west, -3, -3), wanted: Lake.westmere }
-  expect evening(view).contains("every neck turns") and evening(view).contains("Doubt")
+  expect evening(view).contains("every neck turns") and doubt(view.log).contains("Doubt")
   expect role(view).contains("Westmere")
 }
 
@@ -111,4 +111,20 @@ test "a report says who saw what, and whether that's what was called" {
 test "you're told when the drifts have cleared you for everybody" {
   expect suspects(view_of(south, -6, 0))
     .ends_with("Suspects: Snow.\nThe drifts have cleared your flock for everybody.")
+}
+
+test "the Doubt row takes a report into account" {
+  day = view_of(south, 0, 0).log.days[0]
+  log = Logbook { days: [day, view_of(south, -1, -1).log.days[0]] }
+  accused = Logbook {
+    ..log,
+    reports: [Sighting { flock: :greylag, pull: Pull { east: -1, south: 2 } }],
+  }
+
+  doubts = [log, accused].map(each_log => {
+    doubt(each_log).lines()[1].words().list()[4].trim_suffix("%").to_int()
+      else panic("a percentage")
+  })
+
+  expect doubts[0] < 20 and doubts[1] > 40
 }

@@ -33,6 +33,7 @@ fn play_days(edit game: Game, edit input: io.Reader) {
   loop {
     fly(edit game, edit input)
     if game.view().log.reporter() is not none { hear_report(edit game, edit input) }
+    if game.view().wanted is not none { Console.print(narration.doubt(game.view().log)) }
     if game.is_over() { return }
     hold_poll(edit game, edit input)
   }

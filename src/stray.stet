@@ -42,7 +42,7 @@ fn Stray.payoff(self, log: Logbook, calls: Pulls, pull: Pull) -> F64 {
     return average_over_winds(pulled, drift => @landing_payoff(log.position().plus(drift)))
   }
 
-  weights = suspicion.weigh(log.days)
+  weights = suspicion.weigh(log)
   risk = average_over_winds(pulled, drift => {
     @risk_of_rest(suspicion.updated(weights, Day { resting: log.resting(), calls, drift }))
   })

@@ -1,6 +1,7 @@
-// Weighs the suspects by Bayes' rule: how likely would these drifts be, if that flock were the stray?
+// Weighs the suspects by Bayes' rule: how likely would these drifts and reports be, if that flock
+// were the stray?
 import ./evidence
-import ./logbook { Day, Flock }
+import ./logbook { Day, Flock, Logbook, Sighting }
 import ./sky { Pull, Vector }
 
 // A number for each flock, in the table's order.
@@ -9,6 +10,11 @@ pub type Weights = [F64; logbook.flock_count]
 // What the flocks believe about how often a word is kept.
 const stray_honesty = 0.5
 const your_honesty_if_loyal = 0.95
+
+// And about how often a report is true. They don't quite trust even a loyal flock's, so that no
+// report ever rules a suspect out.
+const stray_truthfulness = 0.7
+const loyal_truthfulness = 0.99
 
 // You start with this much more weight than the others. Without it, a player who is the stray can
 // win too easily by lying outright every day.
@@ -40,10 +46,49 @@ fn chance_with_wind(distance: Vector, chances: [F64]) -> F64 {
   sum
 }
 
-// The chance of this day's drift, if the suspect is the stray.
-fn drift_chance(day: Day, suspect: Flock) -> F64 {
+// The chance of this report, if the suspect is the stray and the watched flock made the real pull.
+fn report_chance(day: Day, report: Sighting, suspect: Flock, real: Pull) -> F64 {
+  truthfulness = if day.resting == suspect {
+    stray_truthfulness
+  } else if day.resting == :you {
+    your_honesty_if_loyal
+  } else {
+    loyal_truthfulness
+  }
+
+  if report.pull == real {
+    truthfulness
+  } else {
+    (1.0 - truthfulness) / F64(sky.all_pulls.size - 1)
+  }
+}
+
+// A flock's habits. If the report is about it, each is the chance of that pull and the report too.
+fn habits_with_report(day: Day, report: Sighting?, suspect: Flock, flock: Flock) -> List<F64> {
+  call = day.calls[Int(flock)]
+  var chances = if flock == suspect {
+    stray_habits(call)
+  } else {
+    habits(call, your_honesty_if_loyal, _ => 1.0)
+  }
+
+  if report is some(said) and said.flock == flock {
+    for at, pull in sky.all_pulls { chances[at] *= report_chance(day, said, suspect, pull) }
+  }
+
+  chances
+}
+
+// The chance of this day's drift and its report, if the suspect is the stray.
+fn day_chance(day: Day, report: Sighting?, suspect: Flock) -> F64 {
+  // Any other flock kept its word, so a report about it has no bearing on the drift.
+  if report is some(said) and said.flock != suspect and said.flock != :you {
+    call = day.calls[Int(said.flock)]
+    return report_chance(day, said, suspect, call) * day_chance(day, none, suspect)
+  }
+
   rest = evidence.unexplained(day, suspect, :you)
-  suspect_habits = stray_habits(day.calls[Int(suspect)])
+  suspect_habits = habits_with_report(day, report, suspect, suspect)
   if suspect == :you or day.resting == :you {
     return if day.resting == suspect {
       rest.wind_chance()
@@ -52,7 +97,7 @@ fn drift_chance(day: Day, suspect: Flock) -> F64 {
     }
   }
 
-  your_habits = habits(day.calls[Int(Flock.you)], your_honesty_if_loyal, _ => 1.0)
+  your_habits = habits_with_report(day, report, suspect, :you)
   if day.resting == suspect { return chance_with_wind(rest, your_habits) }
 
   var sum = 0.0
@@ -70,21 +115,21 @@ pub fn called_astray(day: Day, flock: Flock) -> Bool {
 
 // How well this day fits the suspect's being the stray. Steering away openly counts as well as
 // lying.
-pub fn fit(day: Day, suspect: Flock) -> F64 {
+pub fn fit(day: Day, report: Sighting?, suspect: Flock) -> F64 {
   waste = if called_astray(day, suspect) { day.calls[Int(suspect)].waste() } else { 0 }
-  drift_chance(day, suspect) * F64(1 + 2 * waste)
+  day_chance(day, report, suspect) * F64(1 + 2 * waste)
 }
 
-pub fn weigh(days: [Day]) -> Weights {
+pub fn weigh(log: Logbook) -> Weights {
   var weights: Weights = [1.0; 6]
   weights[Int(Flock.you)] = distrust_of_newcomer
-  for day in days { weights = updated(weights, day) }
+  for at, day in log.days { weights = updated(weights, day, log.report_on(at)) }
   weights
 }
 
-pub fn updated(weights: Weights, day: Day) -> Weights {
+pub fn updated(weights: Weights, day: Day, report: Sighting? = none) -> Weights {
   var next = weights
-  for flock in Flock.all { next[Int(flock)] *= fit(day, flock) }
+  for flock in Flock.all { next[Int(flock)] *= fit(day, report, flock) }
   next
 }
 

@@ -71,7 +71,7 @@ pub fn loyal_vote(log: Logbook, voter: Computer, your_vote: Flock) -> Flock {
     }
   }
 
-  weights = suspicion.weigh(log.days)
+  weights = suspicion.weigh(log)
   best = suspects(log, voter).max_by(suspect => {
     (score(log, weights, voter, your_vote, suspect), -seats_after(voter, suspect))
   })
@@ -130,7 +130,7 @@ pub fn reason(log: Logbook, voter: Computer, your_vote: Flock, vote: Flock) -> R
   if left.is_empty() { return :cornered }
   if left == [vote] { return :only_suspect }
 
-  weights = suspicion.weigh(log.days)
+  weights = suspicion.weigh(log)
   if left.any(other => weights[Int(other)] > 1.01 * weights[Int(vote)]) {
     if is_biased_against(log, voter, your_vote, vote) { return :bias(bias_of(voter)) }
     if vote == your_vote { return :persuaded }
@@ -157,7 +157,7 @@ fn worst_day(log: Logbook, suspect: Flock) -> Int? {
 
   var worst: Int? = none, worst_share = 1.25 / F64(logbook.flock_count)
   for at, day in log.days {
-    share = suspicion.share(suspicion.updated([1.0; 6], day), suspect)
+    share = suspicion.share(suspicion.updated([1.0; 6], day, log.report_on(at)), suspect)
     if share > worst_share and can_be_cited(day, suspect) {
       worst = at
       worst_share = share
