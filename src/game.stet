@@ -155,6 +155,17 @@ pub fn Game.vote(edit self, your_vote: voting.Computer) -> Ballots {
     voter == @journey.stray or not evidence.is_cleared(@journey.log.days, result[Int(voter)])
   }
 
+  // A loyal flock that has caught a computer flock out votes for it, whoever you accuse.
+  claim every voter: voting.Computer {
+    every suspect: voting.Computer {
+      every at in 0..@journey.log.days.size {
+        if voter != @journey.stray and @journey.caught_out(at, voter, suspect) {
+          result[Int(voter)] == suspect
+        }
+      }
+    }
+  }
+
   // A loyal flock always has somebody left to suspect.
   proof journey.the_stray_is_never_cleared(@journey)
 

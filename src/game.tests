@@ -10,6 +10,9 @@ test "the rules hold through a whole game, whatever you do" (
 ) {
   var game = Game.new(seed, role), east = 0, south = 0
   expect (game.journey.stray == :you) == (role == :stray)
+
+  // The computer flocks that have seen another lie, or been framed by one.
+  var witnesses = List<Flock>()
   for at, move in moves {
     game.fly(game.call(move.call), move.pull, move.watch)
     day = game.journey.log.days[at]
@@ -48,9 +51,16 @@ test "the rules hold through a whole game, whatever you do" (
       } else if day.resting != game.journey.stray {
         expect report.pull == secret.pulls[Int(watched)]
       }
+
+      real = secret.pulls[Int(watched)]
+      if watched != :you and day.resting is some(resting) and resting != :you {
+        if real != day.calls[Int(watched)] { witnesses.push(resting) }
+        if real != report.pull { witnesses.push(watched) }
+      }
     }
 
     ballots = game.vote(move.vote)
+    for voter in witnesses { expect ballots[Int(voter)] == game.journey.stray }
     expect Flock.all.all(voter => ballots[Int(voter)] != voter)
     expect game.journey.log.resting() == logbook.elected(ballots)
   }

@@ -139,6 +139,21 @@ pub fn Journey.record_poll(edit self, ballots: Ballots) {
   @log.polls.push(ballots)
 }
 
+// Whether, on the day at this index, the witness really saw the suspect break its word, or was
+// falsely reported by it.
+pub spec fn Journey.caught_out(self, at: Int, witness: Flock, suspect: Flock) -> Bool {
+  day = @log.days.get(at) else return false
+  secret = @secrets.get(at) else return false
+  saw_lie = day.resting == witness
+    and secret.watched == suspect
+    and secret.pulls[Int(suspect)] != day.calls[Int(suspect)]
+  was_framed = day.resting == suspect
+    and @log.reports.get(at - 1) is some(report)
+    and report.flock == witness
+    and report.pull != secret.pulls[Int(witness)]
+  saw_lie or was_framed
+}
+
 pub fn Journey.landing(self) -> Lake { sky.landing(@log.position(), @wanted) }
 
 // If the palace lands on the third lake, which nobody wanted, everybody loses.

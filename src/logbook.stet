@@ -80,6 +80,12 @@ pub fn Logbook.next_lookout(self) -> Flock? {
 // The report about the day at this index. It may be false.
 pub fn Logbook.report_on(self, at: Int) -> Sighting? { @reports.get(at - 1) }
 
+// Whether the lookout of the day at this index said that the accused had broken its word.
+pub fn Logbook.accuses(self, at: Int, lookout: Flock, accused: Flock) -> Bool {
+  report = @report_on(at) else return false
+  @days[at].resting == lookout and report.flock == accused and @days[at].belies_call(report)
+}
+
 // The lookout of the day that was just flown, if it has yet to report.
 pub fn Logbook.reporter(self) -> Flock? {
   if @days_left() == 0 or @reports.size >= @days.size - 1 { return none }

@@ -1,7 +1,7 @@
 // How a computer flock votes, and what it says. It's given the logbook and your vote, and no
 // secrets.
 import ./evidence
-import ./logbook { Day, Flock, Logbook }
+import ./logbook { Flock, Logbook }
 import ./sky
 import ./suspicion { Weights }
 
@@ -42,6 +42,34 @@ fn is_biased_against(log: Logbook, voter: Computer, your_vote: Flock, suspect: F
 // How much your accusation adds to a suspect's weight, if the flocks don't suspect you at all.
 const sway = 1.5
 
+// The index of the first day on which the voter caught the suspect out, in a pull or a report. The
+// logbook is enough to tell, since a loyal flock reports what it saw and pulls what it called. The
+// stray goes by the same rule, and so stands by its own lies.
+fn day_caught(log: Logbook, voter: Computer, suspect: Flock) -> Int? {
+  for at in 0..log.days.size {
+    if log.accuses(at, voter, suspect) or log.accuses(at, suspect, voter) { return at }
+  }
+
+  none
+}
+
+// A computer flock that's caught out can only be the stray.
+fn known_stray(log: Logbook, voter: Computer) -> Flock? {
+  suspects(log, voter)
+    .first_where(flock => flock != :you and day_caught(log, voter, flock) is not none)
+}
+
+// You may lie and still be loyal. But any lie counts this much against you, with the flock that
+// caught it, on top of what everybody makes of the report.
+const caught_out = 8.0
+
+// The suspicion that all the flocks share, and what the voter knows of you at first hand.
+fn weights_for(log: Logbook, voter: Computer) -> Weights {
+  var weights = suspicion.weigh(log)
+  if day_caught(log, voter, :you) is not none { weights[Int(Flock.you)] *= caught_out }
+  weights
+}
+
 fn score(log: Logbook, weights: Weights, voter: Computer, your_vote: Flock, suspect: Flock) -> F64 {
   var points = weights[Int(suspect)]
   if is_biased_against(log, voter, your_vote, suspect) { points *= bias_of(voter).strength }
@@ -71,7 +99,9 @@ pub fn loyal_vote(log: Logbook, voter: Computer, your_vote: Flock) -> Flock {
     }
   }
 
-  weights = suspicion.weigh(log)
+  if known_stray(log, voter) is some(stray) { return stray }
+
+  weights = weights_for(log, voter)
   best = suspects(log, voter).max_by(suspect => {
     (score(log, weights, voter, your_vote, suspect), -seats_after(voter, suspect))
   })
@@ -84,13 +114,26 @@ pub fn loyal_vote(log: Logbook, voter: Computer, your_vote: Flock) -> Flock {
 pub type Reason =
   | cornered
   | only_suspect
+  | saw_lie(day: Int)
+  | framed(day: Int)
   | bias(Bias)
   | persuaded
+  | accused(day: Int)
+  | doubtful_report(day: Int)
   | quiet_rest(day: Int)
   | called_astray(day: Int)
   | gap_fits(day: Int)
   | newcomer
   | hunch
+
+// Whether that day's report was the lookout's, and had the accused pulling other than it called.
+spec fn has_accusation(log: Logbook, number: Int, lookout: Flock, accused: Flock) -> Bool {
+  log.days.get(number - 1) is some(day)
+    and log.reports.get(number - 2) is some(report)
+    and day.resting == lookout
+    and report.flock == accused
+    and report.pull != day.calls[Int(accused)]
+}
 
 // Whether the logbook and your vote bear out what the voter says. The wind can make a gap of one
 // beat on each axis.
@@ -106,6 +149,10 @@ spec fn is_borne_out(
     :only_suspect => every flock: Flock {
       flock == voter or flock == vote or evidence.is_cleared(log.days, flock)
     }
+    :saw_lie(number) => has_accusation(log, number, voter, vote)
+    :framed(number) => has_accusation(log, number, vote, voter)
+    :accused(number) => any lookout: Flock { has_accusation(log, number, lookout, vote) }
+    :doubtful_report(number) => any accused: Flock { has_accusation(log, number, vote, accused) }
     :bias(bias) => bias == bias_of(voter) and is_biased_against(log, voter, your_vote, vote)
     :persuaded => vote == your_vote
     :quiet_rest(number) => log.days.get(number - 1) is some(day)
@@ -130,13 +177,19 @@ pub fn reason(log: Logbook, voter: Computer, your_vote: Flock, vote: Flock) -> R
   if left.is_empty() { return :cornered }
   if left == [vote] { return :only_suspect }
 
-  weights = suspicion.weigh(log)
+  if day_caught(log, voter, vote) is some(at) {
+    return if log.accuses(at, voter, vote) { :saw_lie(at + 1) } else { :framed(at + 1) }
+  }
+
+  weights = weights_for(log, voter)
   if left.any(other => weights[Int(other)] > 1.01 * weights[Int(vote)]) {
     if is_biased_against(log, voter, your_vote, vote) { return :bias(bias_of(voter)) }
     if vote == your_vote { return :persuaded }
   }
 
   if worst_day(log, vote) is some(at) {
+    if report_against(log, at, vote) is some(grounds) { return grounds }
+
     day = log.days[at]
     if day.resting == vote { return :quiet_rest(at + 1) }
     return if suspicion.called_astray(day, vote) {
@@ -149,16 +202,25 @@ pub fn reason(log: Logbook, voter: Computer, your_vote: Flock, vote: Flock) -> R
   if vote == your_vote { :persuaded } else if vote == :you { :newcomer } else { :hunch }
 }
 
+// An accusation on the day at this index casts doubt on the accused, and on the lookout too.
+fn report_against(log: Logbook, at: Int, suspect: Flock) -> Reason? {
+  lookout = try log.days[at].resting
+  if log.accuses(at, lookout, suspect) { return :accused(at + 1) }
+  if log.accuses(at, suspect, try log.report_on(at)?.flock) {
+    :doubtful_report(at + 1)
+  } else {
+    none
+  }
+}
+
 // The day that points most clearly to the suspect, if any points there more than chance would.
 fn worst_day(log: Logbook, suspect: Flock) -> Int? {
-  claim if result is some(at) {
-    0 <= at < log.days.size and can_be_cited(log.days[at], suspect)
-  }
+  claim if result is some(at) { 0 <= at < log.days.size and can_be_cited(log, at, suspect) }
 
   var worst: Int? = none, worst_share = 1.25 / F64(logbook.flock_count)
   for at, day in log.days {
     share = suspicion.share(suspicion.updated([1.0; 6], day, log.report_on(at)), suspect)
-    if share > worst_share and can_be_cited(day, suspect) {
+    if share > worst_share and can_be_cited(log, at, suspect) {
       worst = at
       worst_share = share
     }
@@ -169,7 +231,10 @@ fn worst_day(log: Logbook, suspect: Flock) -> Int? {
 
 // Whether the day shows anything to hold against the suspect. The odds alone don't settle that: a
 // gap that looks like your lie can point to the resting flock, though the day was far from quiet.
-fn can_be_cited(day: Day, suspect: Flock) -> Bool {
+fn can_be_cited(log: Logbook, at: Int, suspect: Flock) -> Bool {
+  if report_against(log, at, suspect) is not none { return true }
+
+  day = log.days[at]
   if day.resting == suspect { return day.gap().beats_beyond_wind() == 0 }
   suspicion.called_astray(day, suspect) or day.gap() != sky.still
 }

@@ -1,4 +1,4 @@
-import ./logbook { Day }
+import ./logbook { Day, Sighting }
 import ./sky { Pull, Vector }
 
 const south = Pull { east: 0, south: 3 }
@@ -53,4 +53,65 @@ test "a flock names the day that points to its suspect" {
 test "wariness of you isn't passed off as evidence" {
   log = Logbook { days: [day_with_gap(none, 0, 0)] }
   expect reason(log, :canada, :canada, :you) == :newcomer
+}
+
+const west = Pull { east: -3, south: 0 }
+
+// After a calm first day, the lookout says that the accused pulled west, with this gap on each
+// axis.
+fn accusation(lookout: Flock, accused: Flock, gap: Int) -> Logbook {
+  Logbook {
+    days: [day_with_gap(none, 0, 0), day_with_gap(lookout, gap, gap)],
+    polls: [[lookout; 6]],
+    reports: [Sighting { flock: accused, pull: west }],
+  }
+}
+
+test "a lookout and the flock that it accuses vote for each other, whatever follows" {
+  var log = accusation(:snow, :canada, each(0, -3))
+  your_vote = each(computers)
+  for _ in 0..3 {
+    expect loyal_vote(log, :snow, your_vote) == :canada
+    expect loyal_vote(log, :canada, your_vote) == :snow
+    expect reason(log, :snow, your_vote, :canada) == :saw_lie(2)
+    expect reason(log, :canada, your_vote, :snow) == :framed(2)
+
+    // Barnacle gives Canada a grudge, and then a quiet day points to it too.
+    log.polls.push([:barnacle, :canada, :snow, :barnacle, :barnacle, :canada])
+    log.days.push(day_with_gap(:barnacle, 0, 0))
+  }
+}
+
+test "the other flocks believe a report if the drift bears it out, and say so" {
+  believed = accusation(:snow, :canada, -3)
+  expect loyal_vote(believed, :greylag, :barnacle) == :canada
+  expect reason(believed, :greylag, :barnacle, :canada) == :accused(2)
+
+  doubted = accusation(:snow, :canada, 0)
+  expect loyal_vote(doubted, :greylag, :barnacle) == :snow
+  expect reason(doubted, :greylag, :barnacle, :snow) == :doubtful_report(2)
+}
+
+test "catching you out counts heavily against you, even in a harmless lie" {
+  is_your_report = each(true, false)
+  pull = Pull { east: 1, south: 2 }
+  log = Logbook {
+    days: [
+      day_with_gap(none, 0, 0),
+      day_with_gap(if is_your_report { :you } else { :greylag }, 1, -1),
+    ],
+    reports: [Sighting { flock: if is_your_report { :greylag } else { :you }, pull }],
+  }
+
+  expect loyal_vote(log, :greylag, :canada) == :you
+  expect reason(log, :greylag, :canada, :you)
+    == if is_your_report { :framed(2) } else { :saw_lie(2) }
+}
+
+test "catching you out proves nothing, and gives way to better evidence" {
+  var log = accusation(:greylag, :you, -3)
+  expect loyal_vote(log, :greylag, :canada) == :you
+
+  log.days.push(day_with_gap(:greylag, -6, 0))
+  expect loyal_vote(log, :greylag, :canada) == :snow
 }
