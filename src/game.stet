@@ -17,7 +17,14 @@ pub type Role = loyal | stray
 //
 // The weather, the lots for the calls and those for the watch have generators of their own, so that
 // what you see of them doesn't depend on the secrets.
-pub unique type Game { journey: Journey, caution: F64, weather: Rng, lots: Rng, watch_lots: Rng }
+pub unique type Game {
+  journey: Journey,
+  caution: F64,
+  weather: Rng,
+  lots: Rng,
+  watch_lots: Rng,
+  stray_lots: Rng,
+}
   // There's one deal from start to finish.
   claim every method {
     @journey.stray == old @journey.stray and @journey.wanted == old @journey.wanted
@@ -25,7 +32,7 @@ pub unique type Game { journey: Journey, caution: F64, weather: Rng, lots: Rng, 
 
 // Each of these draws from a different one of the seed's generators. A new one goes at the end, so
 // that a seed keeps its deal and its winds.
-type Stream = deal | weather | lots | watch_lots
+type Stream = deal | weather | lots | watch_lots | stray_lots
 
 fn generator(seed: Int, stream: Stream) -> Rng { random.stream(seed, Int(stream)) }
 
@@ -46,6 +53,7 @@ pub fn Game.new(seed: Int, role: Role?) -> Game {
     weather: generator(seed, :weather),
     lots: generator(seed, :lots),
     watch_lots: generator(seed, :watch_lots),
+    stray_lots: generator(seed, :stray_lots),
   }
 }
 
@@ -114,7 +122,8 @@ pub fn Game.report(edit self, your_report: Pull?) {
     and @journey.log.reports == old @journey.log.reports + [report]
     and (old @journey.log.reporter() != :you or report.pull == your_report)
 
-  // A report changes no drift, and so clears nobody. Nor does it change tomorrow's calls or wind.
+  // A report changes no drift, and so clears nobody. Nor does it change a later call, watch
+  // or wind by way of the lots.
   claim @journey.log.days == old @journey.log.days and @journey.secrets == old @journey.secrets
   claim every flock: Flock {
     @view().is_cleared(flock) == (old self).view().is_cleared(flock)
@@ -122,11 +131,16 @@ pub fn Game.report(edit self, your_report: Pull?) {
 
   claim @journey.log.polls == old @journey.log.polls
   claim identical(@lots, old @lots) and identical(@weather, old @weather)
+  claim identical(@watch_lots, old @watch_lots)
 
-  claimed = if @journey.log.reporter() == :you {
+  reporter = @journey.log.reporter()
+  seen = @journey.last_sighting()
+  claimed = if reporter == :you {
     your_report else panic("it's your turn to report")
+  } else if @computer_stray() is some(traitor) and reporter == traitor.flock {
+    traitor.report(@journey.log, seen, edit @stray_lots)
   } else {
-    @journey.last_sighting().pull
+    seen.pull
   }
 
   @journey.record_report(claimed)

@@ -99,11 +99,11 @@ test "every day's wind is the same whoever the stray is, and whatever you do" (
 
 // If one shared the dealer's stream, the first winds, calls or watches would hint at the deal.
 test "no draw of the weather or the lots rules out a deal" {
-  which = each(0..3)
+  which = each(0..4)
   var seen = Set<(Flock, Lake, Int, Int)>()
   for seed in 0..2000 {
     game = Game.new(seed, none)
-    var rng = copy [game.weather, game.lots, game.watch_lots][which]
+    var rng = copy [game.weather, game.lots, game.watch_lots, game.stray_lots][which]
     for at in 0..5 {
       seen.add((game.journey.stray, game.journey.wanted, at, rng.below(4)))
     }
@@ -204,19 +204,25 @@ fn played(seed: Int, style: Style) -> Journey {
   // The dice need a stream that the game doesn't use. `random.new(seed)` would be the dealer's.
   var game = Game.new(seed, style.role), dice = random.stream(seed, Stream.all.size)
   wanted = game.journey.wanted
+  traitor = Stray { flock: :you, wanted, caution: least_caution }
   loop {
     calls = game.call(usual)
     pull = match style {
       :careless | :sharp | :honest => usual
       :brazen => if wanted == :westmere { west } else { north }
-      :cunning =>
-        Stray { flock: :you, wanted, caution: least_caution }.pull(game.journey.log, calls)
+      :cunning => traitor.pull(game.journey.log, calls)
     }
 
     game.fly(calls, pull, target(game.view(), style, edit dice))
     if game.journey.is_over() { return game.journey }
     if game.journey.log.reporter() is not none {
-      game.report(game.view().your_last_sighting()?.pull)
+      view = game.view()
+      var your_report = view.your_last_sighting()?.pull
+      if style == :cunning and view.your_last_sighting() is some(seen) {
+        your_report = traitor.report(view.log, seen, edit dice)
+      }
+
+      game.report(your_report)
     }
 
     _ = game.vote(target(game.view(), style, edit dice))
@@ -239,8 +245,8 @@ test "a loyal player can lose, and wins more often by reading the gaps" {
   set_time_limit(240s)
   careless = games(:careless, 500)
   sharp = games(:sharp, 500)
-  expect wins_about(77, careless)
-  expect wins_about(89, sharp)
+  expect wins_about(75, careless)
+  expect wins_about(88, sharp)
 
   // A vote that's really random names the stray one time in five, on every day.
   for at in 0..6 {
@@ -253,5 +259,5 @@ test "a player who strays has to lie, and does best to choose when" {
   set_time_limit(240s)
   expect wins(games(:honest, 200)) == 0
   expect wins_about(10, games(:brazen, 500))
-  expect wins_about(26, games(:cunning, 500))
+  expect wins_about(33, games(:cunning, 500))
 }

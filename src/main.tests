@@ -179,6 +179,35 @@ test "quitting at the report question reveals that day's pulls, and no report" w
   })
 }
 
+// The output of the first game in which you keep your word, and a computer lookout frames you.
+fn first_framing() -> Text {
+  for seed in 0..100 {
+    output = run_command("--seed {seed} --role loyal", input: whole_game()).stdout
+    if labeled(from_ending(output), "Day")
+        .any(line => line.contains("says you") and line.contains("FALSE")) {
+      return output
+    }
+  }
+
+  panic("you were never framed")
+}
+
+test "if you're framed you know the stray, though nothing marks the report" with scenarios {
+  with_tool(() => {
+    output = first_framing()
+    stray = labeled(output, "The goose who strayed was")[0].cut(',').0
+    played = output.cut_text("== The end ==").0
+    report = labeled(played, "Lookout: {stray} says you pulled")
+        .first_where(rest => rest.contains("not"))
+      else panic("no frame")
+    expect report.cut(',').1 == " not sse."
+
+    after = played.cut_text("Lookout: {stray} says you pulled {report}\n").1 else panic("no frame")
+    expect after.lines()[2] == "You know that {stray} is the stray."
+    expect not played.contains("FALSE")
+  })
+}
+
 test "a question is shown before the game waits for its answer" with scenarios {
   with_tool(() => {
     process = start_command("--seed 5")

@@ -1,6 +1,8 @@
 // How a computer flock plays the stray. It lies when the gain is worth the suspicion.
+import random { Rng }
 import ./course
-import ./logbook { Ballots, Day, Flock, Logbook, Pulls }
+import ./evidence
+import ./logbook { Ballots, Day, Flock, Logbook, Pulls, Sighting }
 import ./sky { Pull, Vector, WrongLake }
 import ./suspicion
 
@@ -81,6 +83,27 @@ fn average_over_winds(pulled: Vector, value: fn(Vector) -> F64) -> F64 {
   }
 
   sum
+}
+
+// The chance of a frame runs from the first, when nobody suspects the stray, to the second, when it
+// would be sent to rest again anyway.
+const least_framing = 0.1
+const most_framing = 0.6
+
+// The pull that it reports, as the lookout of the day that was just flown.
+pub fn Stray.report(self, log: Logbook, seen: Sighting, edit lots: Rng) -> Pull {
+  day = log.days[log.days.size - 1]
+
+  // If you really lied, the truth will do. And nobody would believe it of a flock that's cleared.
+  if day.belies_call(seen) or evidence.is_cleared(log.days, seen.flock) { return seen.pull }
+
+  risk = @risk_of_rest(suspicion.weigh(log))
+  if not lots.chance(least_framing + (most_framing - least_framing) * risk) { return seen.pull }
+
+  // It picks the lie that makes the best case, given the drift.
+  lies = sky.all_pulls.filter(pull => pull != seen.pull)
+  lies.max_by(pull => suspicion.fit(day, Sighting { ..seen, pull }, seen.flock))
+    else panic("there's more than one pull")
 }
 
 // `ballots` has the vote that each flock would cast if it were loyal, which anybody can work out.

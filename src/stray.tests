@@ -32,3 +32,32 @@ test "the stray changes its vote only to save itself" {
   expect snow.vote([:canada, :snow, :snow, :snow, :snow, :you]) == :you
   expect snow.vote([:canada, :canada, :snow, :canada, :snow, :you]) == :you
 }
+
+// What Snow reports of Canada's pull, in 400 tries. Snow was the only flock to call east on the
+// first day, when the palace drifted this far west of the calls.
+fn reports_after(west: Int) -> List<Pull> {
+  var first_calls: Pulls = [Pull { east: 0, south: 3 }; 6]
+  first_calls[Int(Flock.snow)] = Pull { east: 3, south: 0 }
+  drift = logbook.total(first_calls, none).minus(Vector { east: west, south: 0 })
+  log = Logbook {
+    days: [
+      Day { resting: none, calls: first_calls, drift },
+      Day { resting: :snow, calls, drift: logbook.total(calls, :snow) },
+    ],
+  }
+
+  var lots = random.new(1)
+  List.filled_by(400, _ => snow.report(log, Sighting { flock: :canada, pull: usual }, edit lots))
+}
+
+fn frames_after(west: Int) -> Int { reports_after(west).count(pull => pull != usual) }
+
+test "the stray sometimes frames a flock, and more often when it's suspected already" {
+  expect 0 < frames_after(0) < frames_after(2) - 50 and frames_after(2) < 400
+}
+
+test "a frame fits the drift" {
+  expect reports_after(2).all(pull => pull.vector().minus(usual.vector()).beats_beyond_wind() == 0)
+}
+
+test "the stray doesn't frame a flock that the drifts have cleared" { expect frames_after(6) == 0 }
