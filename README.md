@@ -61,9 +61,10 @@ and sums are in range, is checked at run time wherever the compiler hasn't prove
 - The morning's word on whether Lake Halcyon is still in reach, against a search for a way there.
 - The calls, the weighing of suspects and the stray's lies.
 - The odds of each deal and each wind, and that there are too many fresh seeds to try them all.
-- The balance, with scripted players who always call `sse`. A loyal player wins about 45% by voting
-  at random and 76% by reading the gaps. A stray wins about 41% by lying every day and 72% by
-  choosing when. That's over seeds 0 to 19,999. The tests hold the first 500 to within four points.
+- The balance, with scripted players who always call `sse`. A loyal player wins about 66% by
+  watching and voting at random, and 81% by reading the gaps and reports. A stray wins about 34% by
+  lying every day, and 71% by choosing when to lie and to frame. That's over seeds 0 to 19,999. The
+  tests hold the first 500 to within four points.
 
 ## The code
 src/logbook.stet is what everybody knows, and src/journey.stet adds the secrets. evidence, suspicion

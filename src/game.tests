@@ -245,8 +245,9 @@ test "a loyal player can lose, and wins more often by reading the gaps" {
   set_time_limit(240s)
   careless = games(:careless, 500)
   sharp = games(:sharp, 500)
-  expect wins_about(75, careless)
-  expect wins_about(88, sharp)
+  expect wins_about(66, careless)
+  expect wins_about(81, sharp)
+  expect wins(sharp) - wins(careless) >= 50  // Care is worth ten points or more.
 
   // A vote that's really random names the stray one time in five, on every day.
   for at in 0..6 {
@@ -258,6 +259,6 @@ test "a loyal player can lose, and wins more often by reading the gaps" {
 test "a player who strays has to lie, and does best to choose when" {
   set_time_limit(240s)
   expect wins(games(:honest, 200)) == 0
-  expect wins_about(10, games(:brazen, 500))
-  expect wins_about(33, games(:cunning, 500))
+  expect wins_about(34, games(:brazen, 500))
+  expect wins_about(71, games(:cunning, 500))
 }

@@ -18,7 +18,8 @@ test "with nothing to go on, a lookout may watch any other flock, including your
 }
 
 test "a lookout favors the flock that it suspects, but not always" {
-  expect 250 < picks(:canada, 2).count(flock => flock == :snow) < 500
+  // With no favorite, Snow would be watched about 100 times.
+  expect 150 < picks(:canada, 2).count(flock => flock == :snow) < 500
 }
 
 test "a cornered stray still watches somebody else" { expect not picks(:snow, 6).has(:snow) }

@@ -79,14 +79,14 @@ fn loyal_game(seed: Int, replies: Str) -> Text {
 test "beats to spare in the east are no use in the south" with scenarios {
   with_tool(() => {
     // The last day's 15 beats and the wind leave the palace 11 north, which is nearer Northwater.
-    output = loyal_game(12124, "ssw,nee,c,ssw,nee,c,ssw,nee,p,ssw,nee,g,ssw,nee,s,ssw,nee,p,")
+    output = loyal_game(12124, "ssw,nee,s,ssw,nee,p,ssw,nee,g,ssw,nee,s,ssw,nee,s,ssw,nee,b,")
     expect labeled(output, "Lake Halcyon is").last() == "8 east, 27 south, and out of reach."
   })
 }
 
 test "the morning holds out no hope of a wind that can't blow" with scenarios {
   with_tool(() => {
-    output = loyal_game(3, "eee,nnn,b,eee,,b,eee,nnn,c,eee,nnn,c,eee,,b,eee,,b,")
+    output = loyal_game(3, "eee,nnn,s,eee,nnn,s,eee,,c,eee,nnn,g,eee,,s,eee,,g,")
     expect labeled(output, "Lake Halcyon is").last() == "23 east, 24 south, and out of reach."
   })
 }

@@ -51,13 +51,17 @@ fn Stray.payoff(self, log: Logbook, calls: Pulls, pull: Pull) -> F64 {
 
   needed = min(pull.waste(), max(course.slack(log) - last_day_damage, 0))
   gain = F64(needed) + worth_of_extra_damage * F64(pull.waste() - needed)
-  gain - @caution * risk
+  may_be_seen = pull != calls[Int(@flock)] and log.next_lookout() is not none
+  gain - @caution * (risk + if may_be_seen { risk_of_lookout * (1.0 - risk) } else { 0.0 })
 }
 
 // The slack that one outright lie on the last day can be counted on to use up. Once it's that near,
 // the stray does better to lie low, and let somebody else take the blame.
 const last_day_damage = 6
 const worth_of_extra_damage = 0.2
+
+// What a lookout adds to the risk of any lie, however small. The stray can't know who is watched.
+const risk_of_lookout = 0.1
 
 // A rough chance of losing the next vote. The weights are squared, as votes gather on the leader.
 fn Stray.risk_of_rest(self, weights: suspicion.Weights) -> F64 {
@@ -88,7 +92,7 @@ fn average_over_winds(pulled: Vector, value: fn(Vector) -> F64) -> F64 {
 // The chance of a frame runs from the first, when nobody suspects the stray, to the second, when it
 // would be sent to rest again anyway.
 const least_framing = 0.1
-const most_framing = 0.6
+const most_framing = 0.8
 
 // The pull that it reports, as the lookout of the day that was just flown.
 pub fn Stray.report(self, log: Logbook, seen: Sighting, edit lots: Rng) -> Pull {

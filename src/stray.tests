@@ -61,3 +61,12 @@ test "a frame fits the drift" {
 }
 
 test "the stray doesn't frame a flock that the drifts have cleared" { expect frames_after(6) == 0 }
+
+test "a lookout makes a small lie not worth the risk" {
+  wary = Stray { ..snow, caution: 12.0 }
+  day = Day { resting: none, calls, drift: logbook.total(calls, none) }
+  watched = Logbook { days: [day], polls: [[Flock.canada; 6]] }
+  small_lie = Pull { east: 0, south: 2 }
+  expect wary.payoff(Logbook {}, calls, small_lie) > wary.payoff(Logbook {}, calls, usual)
+  expect wary.payoff(watched, calls, small_lie) < wary.payoff(watched, calls, usual)
+}

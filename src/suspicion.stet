@@ -9,12 +9,17 @@ pub type Weights = [F64; logbook.flock_count]
 
 // What the flocks believe about how often a word is kept.
 const stray_honesty = 0.5
-const your_honesty_if_loyal = 0.95
+const your_honesty_if_loyal = 0.85
 
-// And about how often a report is true. They don't quite trust even a loyal flock's, so that no
-// report ever rules a suspect out.
-const stray_truthfulness = 0.7
-const loyal_truthfulness = 0.99
+// And about how often a lookout's report is true. They don't quite trust even a loyal flock's, so
+// that no report ever rules a suspect out. They expect far fewer frames from one another than the
+// stray makes. Otherwise a frame wouldn't pay, and a loyal player would hardly ever lose.
+table truthfulness(is_you: Bool, is_stray: Bool) -> F64 {
+  true  | false => 0.97
+  true  | true  => 0.85
+  false | false => 0.999
+  false | true  => 0.97
+}
 
 // You start with this much more weight than the others. Without it, a player who is the stray can
 // win too easily by lying outright every day.
@@ -48,19 +53,8 @@ fn chance_with_wind(distance: Vector, chances: [F64]) -> F64 {
 
 // The chance of this report, if the suspect is the stray and the watched flock made the real pull.
 fn report_chance(day: Day, report: Sighting, suspect: Flock, real: Pull) -> F64 {
-  truthfulness = if day.resting == suspect {
-    stray_truthfulness
-  } else if day.resting == :you {
-    your_honesty_if_loyal
-  } else {
-    loyal_truthfulness
-  }
-
-  if report.pull == real {
-    truthfulness
-  } else {
-    (1.0 - truthfulness) / F64(sky.all_pulls.size - 1)
-  }
+  trust = truthfulness(day.resting == :you, day.resting == suspect)
+  if report.pull == real { trust } else { (1.0 - trust) / F64(sky.all_pulls.size - 1) }
 }
 
 // A flock's habits. If the report is about it, each is the chance of that pull and the report too.

@@ -42,7 +42,7 @@ fn share_after(day: Day, pull: Pull, suspect: Flock) -> F64 {
 test "a report that the drift bears out points to the flock that it accuses" {
   day = day_with_gap(each(Flock.you, Flock.greylag), -3, -3)
   expect share_after(day, west, :canada) > 0.9
-  expect share_after(day, south, :canada) < 0.02
+  expect share_after(day, south, :canada) < 0.05
 }
 
 test "a report that the drift belies points to the lookout" {

@@ -61,7 +61,7 @@ fn known_stray(log: Logbook, voter: Computer) -> Flock? {
 
 // You may lie and still be loyal. But any lie counts this much against you, with the flock that
 // caught it, on top of what everybody makes of the report.
-const caught_out = 8.0
+const caught_out = 20.0
 
 // The suspicion that all the flocks share, and what the voter knows of you at first hand.
 fn weights_for(log: Logbook, voter: Computer) -> Weights {
