@@ -3,7 +3,7 @@ import random { Rng }
 import ./course
 import ./evidence
 import ./journey { Journey }
-import ./logbook { Ballots, Flock, Pulls }
+import ./logbook { Ballots, Flock, Logbook, Pulls, Sighting }
 import ./lookout
 import ./sky { Lake, Pull, Wind, WrongLake }
 import ./stray { Stray }
@@ -133,21 +133,33 @@ pub fn Game.report(edit self, your_report: Pull?) {
   claim identical(@lots, old @lots) and identical(@weather, old @weather)
   claim identical(@watch_lots, old @watch_lots)
 
-  reporter = @journey.log.reporter()
-  seen = @journey.last_sighting()
-  claimed = if reporter == :you {
+  // A computer lookout goes by the logbook, the one pull that it saw and a lot. It never hears of
+  // another pull, or of the wind.
+  claim old @journey.log.reporter() == :you or any lot: F64 {
+    @journey.log.reports.last()?.pull
+      == computer_report(old @journey.log, @journey.last_sighting(), @computer_stray(), lot)
+  }
+
+  claimed = if @journey.log.reporter() == :you {
     your_report else panic("it's your turn to report")
-  } else if @computer_stray() is some(traitor) and reporter == traitor.flock {
-    traitor.report(@journey.log, seen, edit @stray_lots)
   } else {
-    seen.pull
+    computer_report(@journey.log, @journey.last_sighting(), @computer_stray(), @stray_lots.float())
   }
 
   @journey.record_report(claimed)
 }
 
+fn computer_report(log: Logbook, seen: Sighting, traitor: Stray?, lot: F64) -> Pull {
+  if traitor is some(liar) and log.reporter() == liar.flock {
+    liar.report(log, seen, lot)
+  } else {
+    seen.pull
+  }
+}
+
 // You vote first, and the others follow.
 pub fn Game.vote(edit self, your_vote: voting.Computer) -> Ballots {
+  require @journey.log.reporter() is none
   claim @journey.log.polls == old @journey.log.polls + [result]
   claim result[Int(Flock.you)] == your_vote
 
@@ -172,16 +184,25 @@ pub fn Game.vote(edit self, your_vote: voting.Computer) -> Ballots {
   // A loyal flock that has caught a computer flock out votes for it, whoever you accuse.
   claim every voter: voting.Computer {
     every suspect: voting.Computer {
-      every at in 0..@journey.log.days.size {
-        if voter != @journey.stray and @journey.caught_out(at, voter, suspect) {
-          result[Int(voter)] == suspect
-        }
+      if voter != @journey.stray and (old @journey).has_caught(voter, suspect) {
+        result[Int(voter)] == suspect
       }
     }
   }
 
   // A loyal flock always has somebody left to suspect.
   proof journey.the_stray_is_never_cleared(@journey)
+
+  prove every voter: voting.Computer {
+    every suspect: voting.Computer {
+      if voter != @journey.stray {
+        @journey.has_caught(voter, suspect) == voting.are_at_odds(@journey.log, voter, suspect)
+          and (not @journey.has_caught(voter, suspect) or suspect == @journey.stray)
+      }
+    }
+  } by {
+    the_log_shows_who_was_caught(@journey, voter, suspect)
+  }
 
   var ballots: Ballots = [your_vote; 6]
   for voter in voting.computers {
@@ -191,6 +212,24 @@ pub fn Game.vote(edit self, your_vote: voting.Computer) -> Ballots {
   if @computer_stray() is some(traitor) { ballots[Int(traitor.flock)] = traitor.vote(ballots) }
   @journey.record_poll(ballots)
   ballots
+}
+
+// Once the day's report is in, a loyal flock can tell from the logbook alone whether it has caught
+// another computer flock out. Only the stray is ever caught.
+proof fn the_log_shows_who_was_caught(
+  flight: Journey,
+  witness: voting.Computer,
+  suspect: voting.Computer,
+) {
+  require flight.log.reporter() is none
+
+  claim if witness != flight.stray {
+    flight.has_caught(witness, suspect) == voting.are_at_odds(flight.log, witness, suspect)
+  }
+
+  claim if witness != flight.stray and flight.has_caught(witness, suspect) {
+    suspect == flight.stray
+  }
 }
 
 // Two games look the same to you if they agree on the logbook, your own pulls, the pulls that you
@@ -226,4 +265,22 @@ pub fn the_calls_keep_secrets(
   first_calls = first.call(your_call)
   second_calls = second.call(your_call)
   proof_only(not are_alike or (first_calls == second_calls and identical(first.lots, second.lots)))
+}
+
+// No pull depends on who is watched, whether by you or by lot.
+pub fn the_watch_is_secret(
+  edit first: Game,
+  edit second: Game,
+  calls: Pulls,
+  your_pull: Pull,
+  watches: [voting.Computer; 2],
+) -> ProofOnly<Bool> {
+  claim result
+
+  spec are_alike = first.journey == second.journey and identical(first.caution, second.caution)
+  first.fly(calls, your_pull, watches[0])
+  second.fly(calls, your_pull, watches[1])
+  proof_only(
+    not are_alike or first.journey.secrets.last()?.pulls == second.journey.secrets.last()?.pulls
+  )
 }

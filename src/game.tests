@@ -1,4 +1,4 @@
-import ./logbook { Day, Logbook, Sighting }
+import ./logbook { Day }
 import ./suspicion
 
 data Move { call: Pull, pull: Pull, watch: voting.Computer, report: Pull, vote: voting.Computer }
@@ -219,7 +219,7 @@ fn played(seed: Int, style: Style) -> Journey {
       view = game.view()
       var your_report = view.your_last_sighting()?.pull
       if style == :cunning and view.your_last_sighting() is some(seen) {
-        your_report = traitor.report(view.log, seen, edit dice)
+        your_report = traitor.report(view.log, seen, dice.float())
       }
 
       game.report(your_report)

@@ -118,7 +118,14 @@ pub fn Journey.record_report(edit self, claimed: Pull) {
   require @log.reporter() is not none
   claim @log.reports.last() is some(report)
     and @log.reports == old @log.reports + [report]
-    and (old @log.reporter() != :you or report.pull == claimed)
+    and report.flock == @last_sighting().flock
+    and report.pull
+      == if old @log.reporter() == :you or old @log.reporter() == @stray {
+        claimed
+      } else {
+        @last_sighting().pull
+      }
+
   claim @log.days == old @log.days and @log.polls == old @log.polls and @secrets == old @secrets
 
   seen = @last_sighting()
@@ -141,7 +148,7 @@ pub fn Journey.record_poll(edit self, ballots: Ballots) {
 
 // Whether, on the day at this index, the witness really saw the suspect break its word, or was
 // falsely reported by it.
-pub spec fn Journey.caught_out(self, at: Int, witness: Flock, suspect: Flock) -> Bool {
+spec fn Journey.caught_out(self, at: Int, witness: Flock, suspect: Flock) -> Bool {
   day = @log.days.get(at) else return false
   secret = @secrets.get(at) else return false
   saw_lie = day.resting == witness
@@ -152,6 +159,10 @@ pub spec fn Journey.caught_out(self, at: Int, witness: Flock, suspect: Flock) ->
     and report.flock == witness
     and report.pull != secret.pulls[Int(witness)]
   saw_lie or was_framed
+}
+
+pub spec fn Journey.has_caught(self, witness: Flock, suspect: Flock) -> Bool {
+  any at in 0..@log.days.size { @caught_out(at, witness, suspect) }
 }
 
 pub fn Journey.landing(self) -> Lake { sky.landing(@log.position(), @wanted) }
@@ -248,7 +259,9 @@ pub proof fn the_stray_is_never_cleared(journey: Journey) {
   }
 }
 
-// You're never told that you know an innocent flock to be the stray.
+// If you're loyal, you know the stray exactly when you've caught it out. It's never another flock.
 pub proof fn what_you_know_is_true(journey: Journey) {
   claim if journey.view().known_stray() is some(known) { known == journey.stray }
+  claim (journey.view().known_stray() is not none)
+    == (journey.stray != :you and journey.has_caught(:you, journey.stray))
 }

@@ -1,5 +1,4 @@
 // How a computer flock plays the stray. It lies when the gain is worth the suspicion.
-import random { Rng }
 import ./course
 import ./evidence
 import ./logbook { Ballots, Day, Flock, Logbook, Pulls, Sighting }
@@ -94,15 +93,15 @@ fn average_over_winds(pulled: Vector, value: fn(Vector) -> F64) -> F64 {
 const least_framing = 0.1
 const most_framing = 0.8
 
-// The pull that it reports, as the lookout of the day that was just flown.
-pub fn Stray.report(self, log: Logbook, seen: Sighting, edit lots: Rng) -> Pull {
+// The pull that it reports, as the lookout of the day that was just flown. `lot` is from 0 to 1.
+pub fn Stray.report(self, log: Logbook, seen: Sighting, lot: F64) -> Pull {
   day = log.days[log.days.size - 1]
 
   // If you really lied, the truth will do. And nobody would believe it of a flock that's cleared.
   if day.belies_call(seen) or evidence.is_cleared(log.days, seen.flock) { return seen.pull }
 
   risk = @risk_of_rest(suspicion.weigh(log))
-  if not lots.chance(least_framing + (most_framing - least_framing) * risk) { return seen.pull }
+  if lot >= least_framing + (most_framing - least_framing) * risk { return seen.pull }
 
   // It picks the lie that makes the best case, given the drift.
   lies = sky.all_pulls.filter(pull => pull != seen.pull)

@@ -46,8 +46,8 @@ fn reports_after(west: Int) -> List<Pull> {
     ],
   }
 
-  var lots = random.new(1)
-  List.filled_by(400, _ => snow.report(log, Sighting { flock: :canada, pull: usual }, edit lots))
+  seen = Sighting { flock: :canada, pull: usual }
+  List.filled_by(400, at => snow.report(log, seen, F64(at) / 400.0))
 }
 
 fn frames_after(west: Int) -> Int { reports_after(west).count(pull => pull != usual) }

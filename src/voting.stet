@@ -42,10 +42,19 @@ fn is_biased_against(log: Logbook, voter: Computer, your_vote: Flock, suspect: F
 // How much your accusation adds to a suspect's weight, if the flocks don't suspect you at all.
 const sway = 1.5
 
+// Whether either flock has ever reported that the other broke its word.
+pub spec fn are_at_odds(log: Logbook, first: Flock, second: Flock) -> Bool {
+  any at in 0..log.days.size {
+    log.accuses(at, first, second) or log.accuses(at, second, first)
+  }
+}
+
 // The index of the first day on which the voter caught the suspect out, in a pull or a report. The
 // logbook is enough to tell, since a loyal flock reports what it saw and pulls what it called. The
 // stray goes by the same rule, and so stands by its own lies.
 fn day_caught(log: Logbook, voter: Computer, suspect: Flock) -> Int? {
+  claim (result is not none) == are_at_odds(log, voter, suspect)
+
   for at in 0..log.days.size {
     if log.accuses(at, voter, suspect) or log.accuses(at, suspect, voter) { return at }
   }
@@ -96,6 +105,15 @@ pub fn loyal_vote(log: Logbook, voter: Computer, your_vote: Flock) -> Flock {
   claim every other: Flock {
     if other != voter and not evidence.is_cleared(log.days, other) {
       not evidence.is_cleared(log.days, result)
+    }
+  }
+
+  // If it has caught a computer flock out, its vote is for one that it has caught.
+  claim every other: Computer {
+    if other != voter
+        and not evidence.is_cleared(log.days, other)
+        and are_at_odds(log, voter, other) {
+      result != :you and are_at_odds(log, voter, result)
     }
   }
 
