@@ -31,8 +31,9 @@ None.
 - Days aren't padded to a fixed time, so a program that times them can tell when the stray rests.
 - The first day has no resting flock, and the last has no vote. A flock may rest many days running.
 - A resting flock neither calls nor pulls, but it votes. Nobody may vote for their own flock.
-- A computer lookout picks whom to watch by lot, favoring those it suspects. The stray picks the same
-  way. It sometimes frames the flock that it watched, above all when it has little to lose.
+- A computer lookout picks whom to watch by lot, favoring those it suspects, and passing over any
+  that the drifts clear. The stray picks the same way. It sometimes frames the flock that it watched,
+  above all when it has little to lose.
 - A flock that catches you out, in a pull or a report, counts it heavily against you, but not as
   proof. The others weigh a report, together with the drift, as testimony that may be false.
 - If you're loyal, each Suspects line is followed by who the stray is, once you've seen it break its
@@ -51,6 +52,8 @@ None.
 - The flocks start out half again as suspicious of you as of one another, whichever side you're on.
 - A flock's remark on its vote is true to the log, even the stray's. It calls a day quiet only if the
   wind could have made that day's gap. It may cite a report, which needn't have been true.
+- The stray frames only a flock that kept its word and isn't cleared, with a pull that fits the drift.
+  It then votes and talks as if its report were true, and denies a true one about itself.
 - A computer stray calls as a loyal flock would. It votes as one would too, unless another vote would
   save it from resting. How boldly it lies varies from game to game.
 - Enter takes the suggested pull, but a vote or a watch has to be typed. Capitals don't matter.

@@ -24,30 +24,57 @@ of what was called. Canada called `sss`, and has too few beats to have made that
 The others lean toward whoever you accuse, so your reading of the gaps matters. If you're the stray,
 lie when somebody else's call fits the gap, and fly true while they rest.
 
+### The lookout
+On days 2 to 6, the resting flock is the lookout. After the calls, it secretly **watches** one
+working flock, and sees its real pull. After the drift, it **reports** to everybody:
+
+    Lookout: Snow says Canada pulled sss, as called.
+    Lookout: You say Greylag pulled nnn, not eee.
+
+The flock that's named is always the one that was watched, and a loyal computer flock reports what
+it saw. But the stray may frame a flock, and you may report any pull, on either side. Only the
+ending marks a false report, and only the drifts clear a flock.
+
+A loyal flock that sees another computer flock lie, or is framed by one, knows the stray and votes
+for it from then on. If you're loyal and that happens to you, you're told. A flock that catches you
+in a lie holds it against you, and the rest weigh each report against the drift.
+
 ## What's proved
 - **The flight.** Each day the palace moves by exactly the sum of the working flocks' real pulls and
   the wind, and no later day or vote changes that record. Loyal computer flocks pull just as they
   called. The stray and its lake never change.
 - **Secrets.** The code that talks to you can't read the secrets, and the code that plays the other
   flocks can't print. The ending and the seed are printed only once you've stopped playing. Until
-  then, your view of the flight is the same for any secrets that fit the log, your pulls and your
-  side. The calls depend only on the log, your call and the lots, which no pull or vote touches.
-  That the lots and the wind don't hint at the deal is only tested. The stray's own pulls and votes
-  can still betray it, and so can the time that a day takes, to a program that measures it.
+  then, your view of the flight is the same for any secrets that fit the log, your pulls, the pulls
+  that you watched and your side. No pull depends on who is watched. The calls depend only on the
+  log, your call and the lots, which no pull, report or vote touches. That the lots and the wind
+  don't hint at the deal is only tested. The stray's own pulls and votes can still betray it, and so
+  can the time that a day takes, to a program that measures it.
 - **Clearing.** A flock is on your cleared list exactly when there's been a day whose drift it
   couldn't have caused. So it stays there, and the real stray is never cleared, for you or for the
   others, even if you lie. Printing the list is only tested.
-- **Your moves.** The call, the pull and the vote that are played come from the lines that you typed
-  for them, and never from a line that was refused. A vote goes to the flock whose name you began.
-  Reading a pull's letters, and ignoring capitals and spaces, are only tested.
+- **Reports.** Days 2 to 6 each have one report before their poll, about the working flock that was
+  really watched, and days 1 and 7 have none. A loyal computer flock's is true. The stray's is
+  worked out from the log, the one pull that it saw, its own part in the deal and a lot. No report
+  changes a drift or your cleared list. Drawing that lot, and printing and marking reports, are only
+  tested.
+- **Knowing the stray.** If you're loyal, you count as knowing the stray exactly when you've seen it
+  break its word or it has falsely reported you, and it's never another flock. Printing that is only
+  tested. A loyal computer flock that has caught another out in either way votes for it at every
+  poll.
+- **Your moves.** The call, pull, watch, report and vote that are played come from the lines that
+  you typed for them, and never from a line that was refused. A vote or a watch goes to the flock
+  whose name you began. Reading a pull's letters, and ignoring capitals and spaces, are only tested.
 - **Votes.** A loyal computer flock's vote is worked out from the public log and your open vote, and
-  nothing else. It's never for a flock that the log clears, and nobody votes for their own flock.
-  No flock got more votes than the one that rests, and a tie goes to the one that was named first.
+  nothing else, so never from whether another's report was true. It's never for a flock that the log
+  clears, and nobody votes for their own flock. No flock got more votes than the one that rests, and
+  a tie goes to the one that was named first.
 - **The ballots that you're shown.** The table that's printed after a poll has a row for each flock,
   with the ballot that it cast. Lining up the table, and the sentence under it, are only tested.
 - **The reasons.** The log bears out the reason that's chosen for a flock's vote: a quiet rest was a
-  day when the suspect rested and the wind could have made the gap, and a gap that's cited was there.
-  That it's the best reason, and the words that it's put in, are only tested.
+  day when the suspect rested and the wind could have made the gap, and a gap or an accusation
+  that's cited was there. That it's the best reason, and the words that it's put in, are only
+  tested.
 - **The landing.** The lake that's chosen for a position is the nearest one. Ties, who wins and what
   the ending says are only tested.
 
@@ -56,10 +83,12 @@ and sums are in range, is checked at run time wherever the compiler hasn't prove
 
 ## What's only tested
 - The screen, over whole generated games. Nothing is printed before the ending but what you could
-  know. Your side, the calls, drifts, cleared flocks, ballots and log are the real ones, and so are
-  the ending's pulls, winds and outcome. A mistake or a command costs no turn.
+  know. Your side, the calls, drifts, sightings, reports, cleared flocks, ballots and log are the
+  real ones, and so are the ending's pulls, winds, false reports and outcome. A mistake or a command
+  costs no turn.
 - The morning's word on whether Lake Halcyon is still in reach, against a search for a way there.
-- The calls, the weighing of suspects and the stray's lies.
+- The calls, whom a computer lookout watches, the weighing of suspects and reports, and the stray's
+  lies and frames.
 - The odds of each deal and each wind, and that there are too many fresh seeds to try them all.
 - The balance, with scripted players who always call `sse`. A loyal player wins about 66% by
   watching and voting at random, and 81% by reading the gaps and reports. A stray wins about 34% by
@@ -67,6 +96,7 @@ and sums are in range, is checked at run time wherever the compiler hasn't prove
   tests hold the first 500 to within four points.
 
 ## The code
-src/logbook.stet is what everybody knows, and src/journey.stet adds the secrets. evidence, suspicion
-and voting reason from the logbook alone, and stray is the traitor. game puts them together and
-keeps the journey private, session talks to the player, and main prints the ending.
+src/logbook.stet is what everybody knows, and src/journey.stet adds the secrets. evidence,
+suspicion, lookout and voting reason from the logbook alone, and stray is the traitor. game puts
+them together and keeps the journey private, session talks to the player, and main prints the
+ending.

@@ -208,6 +208,18 @@ test "if you're framed you know the stray, though nothing marks the report" with
   })
 }
 
+test "if you rest all week, you keep lookout on days 2 to 6 alone" with scenarios {
+  with_tool(() => {
+    // Calling www gets you sent to rest, and false reports keep you there.
+    input = "www\n\ng\n" + "g\nnnn\ng\nb\nnnn\ng\nc\nnnn\ng\np\nnnn\ng\ns\nnnn\ng\n"
+    output = run_command("--seed 1 --role stray", input: input).stdout
+    pages = output.split_text("======== Day ").list()[1..]
+    expect pages[1..].all(page => page.contains("You rest today"))
+    expect pages.map(page => page.count("> Whose rope")) == [0, 1, 1, 1, 1, 1, 0]
+    expect pages.map(page => page.count("\nLookout: You say")) == [0, 1, 1, 1, 1, 1, 0]
+  })
+}
+
 test "a question is shown before the game waits for its answer" with scenarios {
   with_tool(() => {
     process = start_command("--seed 5")
