@@ -25,15 +25,16 @@ None.
     reported by one, votes for that flock at every poll from then on.
 
 ## Other rules
-- You may lie on either side, in a pull or a report. Loyal computer flocks keep their word, and allow
-  for your not keeping yours before they clear anybody. So when you're the stray, nobody is cleared.
+- You may lie on either side, in a pull or a report. Loyal computer flocks keep their word, and
+  allow for your not keeping yours before they clear anybody. So when you're the stray, nobody is
+  cleared.
 - "Wingbeats to spare" is the best case: it adds up the leeway on both axes.
 - Days aren't padded to a fixed time, so a program that times them can tell when the stray rests.
 - The first day has no resting flock, and the last has no vote. A flock may rest many days running.
 - A resting flock neither calls nor pulls, but it votes. Nobody may vote for their own flock.
 - A computer lookout picks whom to watch by lot, favoring those it suspects, and passing over any
-  that the drifts clear. The stray picks the same way. It sometimes frames the flock that it watched,
-  above all when it has little to lose.
+  that the drifts clear. The stray picks the same way. It sometimes frames the flock that it
+  watched, above all when it has little to lose.
 - A flock that catches you out, in a pull or a report, counts it heavily against you, but not as
   proof. The others weigh a report, together with the drift, as testimony that may be false.
 - If you're loyal, each Suspects line is followed by who the stray is, once you've seen it break its
@@ -43,19 +44,19 @@ None.
 - You vote first, in the open. A tie goes to the flock that was named first.
 - A tie for the nearest lake goes to Lake Halcyon, and otherwise to the lake that the stray wants.
 - If the palace lands on the lake that neither side wanted, everybody loses.
-- Each morning says whether Lake Halcyon can be reached by wing, only with the wind's help, or not at
-  all. A flight that's lost is still flown to the end.
+- Each morning says whether Lake Halcyon can be reached by wing, only with the wind's help, or not
+  at all. A flight that's lost is still flown to the end.
 - On each axis, the wind is calm half the time, and one beat either way a quarter of the time each.
 - If you're loyal, the cleared list uses your own real pulls, so it can be ahead of the other
   flocks'. If you're the stray, it's theirs, and you're also shown how much each flock is doubted.
   That comes after the day's report, and takes it into account.
 - The flocks start out half again as suspicious of you as of one another, whichever side you're on.
-- A flock's remark on its vote is true to the log, even the stray's. It calls a day quiet only if the
-  wind could have made that day's gap. It may cite a report, which needn't have been true.
-- The stray frames only a flock that kept its word and isn't cleared, with a pull that fits the drift.
-  It then votes and talks as if its report were true, and denies a true one about itself.
-- A computer stray calls as a loyal flock would. It votes as one would too, unless another vote would
-  save it from resting. How boldly it lies varies from game to game.
+- A flock's remark on its vote is true to the log, even the stray's. It calls a day quiet only if
+  the wind could have made that day's gap. It may cite a report, which needn't have been true.
+- The stray frames only a flock that kept its word and isn't cleared, with a pull that fits the
+  drift. It then votes and talks as if its report were true, and denies a true one about itself.
+- A computer stray calls as a loyal flock would. It votes as one would too, unless another vote
+  would save it from resting. How boldly it lies varies from game to game.
 - Enter takes the suggested pull, but a vote or a watch has to be typed. Capitals don't matter.
 - Quitting, or the end of input, reveals the pulls so far and the stray, and exits with 0. If you
   quit at the report question, that day's pulls are revealed, and it has no report.

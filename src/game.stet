@@ -113,6 +113,8 @@ pub fn Game.fly(edit self, calls: Pulls, your_pull: Pull, your_watch: voting.Com
   }
 
   wind = Wind { east: sky.gusts[@weather.below(4)], south: sky.gusts[@weather.below(4)] }
+
+  // allow(slow-guard): Finding who rests takes one count of six ballots, once a day.
   @journey.fly(calls, your_pull, stray_pull, wind, watched)
 }
 

@@ -16,4 +16,9 @@ diff first second
 grep -q 'A pull is one to three' long
 grep -q 'The palace comes down on' long
 
+# It's the same at the lookout's two questions. In this game you rest on day 2.
+long_line() { head -c 10000000 /dev/zero | tr '\0' g; echo; }
+{ printf 'sse\nsse\nc\n'; long_line; echo g; long_line; echo; } | "$PROGRAM" --seed 1 --role loyal > watch
+grep -q '^Lookout: You say Greylag pulled nnn, not eee.$' watch
+
 "$PROGRAM" --help | grep -q usage
