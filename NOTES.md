@@ -1,7 +1,11 @@
 # Notes
 
 ## Open questions
-None.
+- Should `undo` take back a watch? It was asked for "at any question but the vote", which includes
+  the report question, where the last answer is the watch. But by then you've seen that flock's real
+  pull, so watching again would show you a second one, or all five, against rules 5 and 8. Those
+  rules are kept, and `undo` there says "That can't be taken back." To mend a slip in a watch, the
+  game would have to ask you to confirm it before it shows the drift and the pull.
 
 ## Rules that must always hold
 1. The palace moves by exactly the sum of the working flocks' pulls and the wind. A resting flock
@@ -15,14 +19,17 @@ None.
 5. Nothing gives a secret away before the ending, and the ending shows every pull as it was made.
    Until then, nothing marks a false report.
 6. A typing mistake never costs me a turn.
-7. The call, pull, watch, report and vote that I type are the ones that are played, and the ballots
-   on the screen are the ballots that were cast.
+7. The call, pull, watch, report and vote that I type, and don't take back, are the ones that are
+   played, and the ballots on the screen are the ballots that were cast.
 8. A loyal computer flock's report is always true, and a lookout learns only the one pull that it
    watched. Nobody else knows who is watched until every pull is made.
 9. Days 2 to 6 have one report each, from the resting flock, and it names the working flock that was
    really watched. Days 1 and 7 have none.
 10. A loyal computer flock that has seen another computer flock break its word, or been falsely
     reported by one, votes for that flock at every poll from then on.
+11. An answer that was taken back leaves no trace. The same seed and the same final answers give the
+    same flight, log and ending.
+12. `undo` never costs me a turn, and never reaches into an earlier day.
 
 ## Other rules
 - You may lie on either side, in a pull or a report. Loyal computer flocks keep their word, and
@@ -58,6 +65,9 @@ None.
 - A computer stray calls as a loyal flock would. It votes as one would too, unless another vote
   would save it from resting. How boldly it lies varies from game to game.
 - Enter takes the suggested pull, but a vote or a watch has to be typed. Capitals don't matter.
+- At the pull question, `undo` prints "Taken back." and asks for your call again, without the
+  morning's lines. At any other, it prints "That can't be taken back." and repeats the question. It
+  has to be typed in full, and it passes over commands and refused lines.
 - Quitting, or the end of input, reveals the pulls so far and the stray, and exits with 0. If you
   quit at the report question, that day's pulls are revealed, and it has no report.
 - The seed is shown only at the end, since it gives the deal away. A fresh one has up to 18 digits,
