@@ -77,8 +77,15 @@ fn Game.computer_stray(self) -> Stray? {
   Stray { flock: @journey.stray, wanted: @journey.wanted, caution: @caution }
 }
 
+// The calls that would follow yours. It draws from a copy of the lots, and so leaves no trace.
+pub fn Game.preview_calls(self, your_call: Pull) -> Pulls {
+  var lots = copy @lots
+  course.fill_in(@journey.log, your_call, edit lots)
+}
+
 // You call first, and this returns everybody's calls.
 pub fn Game.call(edit self, your_call: Pull) -> Pulls {
+  claim result == (old self).preview_calls(your_call)
   claim @journey == old @journey and identical(@weather, old @weather)
 
   course.fill_in(@journey.log, your_call, edit @lots)

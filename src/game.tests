@@ -78,6 +78,18 @@ test "the first calls and wind are the same whoever the stray is" (seed: Int, ca
   expect first.journey.secrets[0].wind == second.journey.secrets[0].wind
 }
 
+test "a preview shows the calls that are then made, whatever else was previewed" (
+  seed: Int,
+  role: Role,
+  call: Pull,
+  slip: Pull,
+) {
+  var game = Game.new(seed, role), untouched = Game.new(seed, role)
+  _ = game.preview_calls(slip)
+  shown = game.preview_calls(call)
+  expect game.call(call) == shown and untouched.call(call) == shown
+}
+
 fn winds_of(seed: Int, role: Role, moves: [Move; 7]) -> List<Wind> {
   var game = Game.new(seed, role)
   for move in moves {
