@@ -220,6 +220,98 @@ test "if you rest all week, you keep lookout on days 2 to 6 alone" with scenario
   })
 }
 
+const call_question = "> What do you call? (Enter for sse)\n"
+const vote_question = "> Who must rest tomorrow? (b, c, g, p or s)\n"
+const watch_question = "> Whose rope do you watch? (b, c, g, p or s)\n"
+
+fn pull_question(call: Str) -> Text { "> What do you really pull, in secret? (Enter for {call})\n" }
+
+// What's on the screen when `undo` is refused at this question.
+fn refusal(question: Str) -> Text { "{question}That can't be taken back.\n{question}" }
+
+fn calls_shown(output: Str) -> List<Text> {
+  labeled(output, "Calls").map(row => cells(row).join(" "))
+}
+
+test "undo takes back a call, and the others fill in around the new one" with scenarios {
+  with_tool(() => {
+    output = loyal_game(1, "ssw,undo,sse,,")
+    expect calls_shown(output) == ["ssw sss sse eee sse see", "sse sss sss eee sse see"]
+    expect output.contains("{pull_question("ssw")}Taken back.\n{call_question}")
+    expect output.count("======== Day 1") == 1 and output.contains(pull_question("sse"))
+    expect labeled(output, "Drifted") == ["4 east, 9 south"]
+  })
+}
+
+test "calls that were taken back leave no trace, on either side" with scenarios {
+  with_tool(() => {
+    options = "--seed 1 --role {each("loyal", "stray")}"
+    rest = "sse\n" + whole_game()
+    direct = run_command(options, input: rest).stdout
+    mended = run_command(options, input: "ssw\nundo\nnnn\n UNDO \nhover\nundo\n" + rest).stdout
+    expect direct.contains("The palace comes down on")
+    expect mended.split_text("Taken back.\n{call_question}").get(3)
+      == direct.cut_text(call_question).1
+  })
+}
+
+test "there's nothing to take back at a day's first question" with scenarios {
+  with_tool(() => {
+    expect loyal_game(1, "undo,").contains(refusal(call_question))
+    expect loyal_game(1, "ssw,undo,undo,").contains("Taken back.\n{refusal(call_question)}")
+
+    // Nor does it reach yesterday's vote.
+    day_3 = loyal_game(1, "sse,sse,c,g,,g,undo,").cut_text("======== Day 3").1 else panic("no day")
+    expect day_3.contains(refusal(call_question))
+  })
+}
+
+test "undo passes over commands and refused lines, and has to be typed in full" with scenarios {
+  with_tool(() => {
+    (again, advice) = (pull_question("ssw"), Mistake.bad_pull.advice)
+    empty_log = review.log(Game.new(1, :loyal).view())
+    expect loyal_game(1, "ssw,log,xyz,und,undo,").contains(
+      "{again}{empty_log}\n{again}{advice}\n{again}{advice}\n{again}Taken back.\n{call_question}"
+    )
+  })
+}
+
+test "a pull can't be taken back at the vote, nor a vote on the next day" with scenarios {
+  with_tool(() => {
+    output = loyal_game(1, "sse,sse,undo,c,undo,")
+    (day_1, some(day_2)) = output.cut_text("======== Day 2") else panic("no second day")
+    expect day_1.contains(refusal(vote_question))
+    expect day_2.contains("You rest today") and day_2.contains(refusal(watch_question))
+  })
+}
+
+test "a watch can't be taken back, so a lookout never sees a second pull" with scenarios {
+  with_tool(() => {
+    output = as_lookout("b,undo,g,,undo,")
+    expect output.contains(refusal("> What do you report? (Enter for sse)\n"))
+    expect labeled(output, "You saw") == ["Barnacle pull sse."]
+    expect labeled(output, "Lookout:") == ["You say Barnacle pulled sse, as called."]
+    expect output.contains(refusal(vote_question)) and not output.contains("Taken back.")
+  })
+}
+
+test "undo works on a later day, and the log has the new call" with scenarios {
+  with_tool(() => {
+    output = loyal_game(1, "sse,sse,c,g,,g,eee,undo,sse,,log,")
+    expect calls_shown(output).last() == "sse eee sse (rests) sss sse"
+    expect labeled(output, "Drifted").last() == "6 east, 10 south"
+    expect cells(labeled(output.cut_text("== The end ==").0, "3 ")[0])[0] == "sse"
+  })
+}
+
+test "quitting after an undo reveals no pulls" with scenarios {
+  with_tool(() => {
+    outcome = run_command("--seed 1 --role loyal", input: "ssw\nundo\nquit\n")
+    expect outcome.exit_code == 0 and labeled(from_ending(outcome.stdout), "1 ") == []
+    expect from_ending(outcome.stdout) == from_ending(loyal_game(1, "quit,"))
+  })
+}
+
 test "a question is shown before the game waits for its answer" with scenarios {
   with_tool(() => {
     process = start_command("--seed 5")

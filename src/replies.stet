@@ -2,8 +2,8 @@
 import ./sky { Pull }
 import ./voting { Computer }
 
-// These work at every question.
-pub type Command = help | map | log | quit
+// These can be typed at every question.
+pub type Command = help | map | log | undo | quit
 
 // What's wrong with a reply. The question is then asked again.
 pub table Mistake | advice: Str {

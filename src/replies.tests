@@ -2,7 +2,8 @@ const usual = Pull { east: 1, south: 2 }
 
 expect tidy("  SSE\t") == "sse"
 expect command(each("help", "?")) == :help
-expect command(each("", "sse", "snow")) is none
+expect command("undo") == :undo
+expect command(each("", "sse", "snow", "u", "und")) is none
 
 expect pull("", usual) == usual
 expect pull("ww", usual) == Pull { east: -2, south: 0 }

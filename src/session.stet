@@ -15,6 +15,9 @@ const usual_call = Pull { east: 1, south: 2 }
 // The player typed quit, or the input ended.
 type Quit {}
 
+// What you say that you'll pull today, and what you really do.
+data Move { call: Pull, pull: Pull }
+
 // Returns after the last day, or when the player quits.
 pub fn play(edit game: Game) {
   view = game.view()
@@ -40,16 +43,9 @@ fn play_days(edit game: Game, edit input: io.Reader) {
 }
 
 fn fly(edit game: Game, edit input: io.Reader) {
-  // Unless you're resting, your first answer is your call, and your second is your real pull.
-  claim before Game.call(_, made) {
-    (old game).view().log.resting() == :you
-      or (ask_pull.calls.size == 1 and last ask_pull returned typed and made == typed)
-  }
-
-  claim before Game.fly(_, _, made, _) {
-    (old game).view().log.resting() == :you
-      or (ask_pull.calls.size == 2 and last ask_pull returned typed and made == typed)
-  }
+  // The call and the pull that you settled on are the ones that are played.
+  claim before Game.call(_, made) { last settle_move returned move and made == move.call }
+  claim before Game.fly(_, _, made, _) { last settle_move returned move and made == move.pull }
 
   // If you're the lookout, you watch the flock that you just named.
   claim before replies.watch(reply) { was_just_typed(reply) }
@@ -61,27 +57,16 @@ fn fly(edit game: Game, edit input: io.Reader) {
   // One day is flown, unless you quit, with the calls that you were shown.
   claim Game.fly.calls.size <= 1
   claim if succeeds { Game.fly called }
-  claim before narration.calls(_, shown) { last Game.call returned made and shown == made }
+  claim before Game.fly(_, flown, _, _) {
+    last narration.calls(_, shown) returned _ and flown == shown
+  }
+
   claim before Game.fly(_, flown, _, _) { last Game.call returned made and flown == made }
 
   view = game.view()
-  is_resting = view.log.resting() == :you
   Console.print("\n{narration.morning(view.log)}")
-
-  call = if is_resting {
-    sky.hover
-  } else {
-    ask_pull(edit input, view, "What do you call?", usual_call)
-  }
-
-  calls = game.call(call)
-  Console.print(narration.calls(view.log, calls))
-
-  pull = if is_resting {
-    sky.hover
-  } else {
-    ask_pull(edit input, view, "What do you really pull, in secret?", call)
-  }
+  move = settle_move(game, edit input)
+  calls = game.call(move.call)
 
   watched: voting.Computer? = if view.log.next_lookout() == :you {
     ask(
@@ -94,8 +79,34 @@ fn fly(edit game: Game, edit input: io.Reader) {
     none
   }
 
-  game.fly(calls, pull, watched)
+  game.fly(calls, move.pull, watched)
   Console.print(narration.evening(game.view()))
+}
+
+// Asks for your call, shows everybody's, and asks for your real pull. It only reads the game, so a
+// call that you take back leaves no trace.
+fn settle_move(game: Game, edit input: io.Reader) -> Move {
+  // Unless you're resting, the move is the last call and the last pull that you typed.
+  claim if succeeds and game.view().log.resting() != :you {
+    last ask_pull returned call
+      and last ask_real_pull returned some(pull)
+      and result == Move { call, pull }
+  }
+
+  view = game.view()
+  is_resting = view.log.resting() == :you
+  loop {
+    call = if is_resting {
+      sky.hover
+    } else {
+      ask_pull(edit input, view, "What do you call?", usual_call)
+    }
+
+    Console.print(narration.calls(view.log, game.preview_calls(call)))
+    if is_resting { return Move { call, pull: sky.hover } }
+    if ask_real_pull(edit input, view, call) is some(pull) { return Move { call, pull } }
+    Console.print("Taken back.")
+  }
 }
 
 fn hear_report(edit game: Game, edit input: io.Reader) {
@@ -144,15 +155,24 @@ fn ask_pull(edit input: io.Reader, view: View, question: Str, suggestion: Pull) 
   claim before replies.pull(reply, offered) { was_just_typed(reply) and offered == suggestion }
   claim if succeeds { last replies.pull returned typed and result == typed }
 
-  ask(
-    edit input,
-    view,
-    "{question} (Enter for {suggestion.letters()})",
-    reply => replies.pull(reply, suggestion),
-  )
+  ask(edit input, view, offering(question, suggestion), reply => replies.pull(reply, suggestion))
 }
 
-// Asks until it gets an answer, and carries out any commands meanwhile.
+// Returns none if you take back your call instead.
+fn ask_real_pull(edit input: io.Reader, view: View, call: Pull) -> Pull? {
+  claim before replies.pull(reply, offered) { was_just_typed(reply) and offered == call }
+  claim if succeeds and result is some(pull) { last replies.pull returned typed and pull == typed }
+
+  question = offering("What do you really pull, in secret?", call)
+  ask_until_undo(edit input, view, question, reply => replies.pull(reply, call))
+}
+
+fn offering(question: Str, suggestion: Pull) -> Text {
+  "{question} (Enter for {suggestion.letters()})"
+}
+
+// Asks a question at which nothing can be taken back. That includes the report: by then you've seen
+// the pull that you watched, and a second watch would show you another.
 fn ask<T: Plain>(
   edit input: io.Reader,
   view: View,
@@ -160,12 +180,26 @@ fn ask<T: Plain>(
   parse: fn(Str) -> T fails Mistake,
 ) -> T {
   loop {
+    if ask_until_undo(edit input, view, question, parse) is some(answer) { return answer }
+    Console.print("That can't be taken back.")
+  }
+}
+
+// Asks until it gets an answer, or none for `undo`, and carries out any other commands meanwhile.
+fn ask_until_undo<T: Plain>(
+  edit input: io.Reader,
+  view: View,
+  question: Str,
+  parse: fn(Str) -> T fails Mistake,
+) -> T? {
+  loop {
     Console.print("> {question}")
     reply = replies.tidy(input.read_line() else fail Quit {})
     match replies.command(reply) {
       some(:help) => Console.print("{help()}\n\n{narration.role(view)}")
       some(:map) => Console.print(chart.draw(view.log))
       some(:log) => Console.print(review.log(view))
+      some(:undo) => return none
       some(:quit) => fail Quit {}
       none => {
         return parse(reply) catch mistake {
