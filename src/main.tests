@@ -479,6 +479,68 @@ test "nothing is printed before the ending but what you could know" (
   })
 }
 
+// The calls that you make on one day and then take back.
+type Slips = List<Pull> where it.size <= 3
+
+// The lines for a whole game, with each day's slips first, and an `undo` that has to be refused
+// before every answer that can't take one back.
+fn with_undos(journey: Journey, moves: [Move; 7], slips: [Slips; 7]) -> Text {
+  var input = ""
+  for at, move in moves {
+    if journey.log.days[at].resting != :you {
+      for slip in slips[at] { input.add("undo\n{slip.letters()}\nlog\noops\nundo\n") }
+      input.add("undo\n{move.call.letters()}\n{move.pull.letters()}\n")
+    } else if at < 6 {
+      input.add("undo\n{move.watch.name}\nundo\n{move.report.letters()}\n")
+    }
+
+    if at < 6 { input.add("undo\n{move.vote.name}\n") }
+  }
+
+  input
+}
+
+// Cuts out each refused `undo`, and all that's printed from asking for a call to taking it back.
+fn without_undos(output: Str) -> Text {
+  var kept = List<Str>()
+  for line in output.lines() {
+    if line == "That can't be taken back." {
+      _ = kept.pop()
+    } else if line == "Taken back." {
+      asked = kept.find_last_where(earlier => earlier.starts_with("> What do you call?"))
+      kept.truncate(asked else panic("no call was asked for"))
+    } else {
+      kept.push(line)
+    }
+  }
+
+  kept.join("\n") + "\n"
+}
+
+test "however often you type undo, the rest of the screen is that of the game without it" (
+  seed: Int,
+  role: Role,
+  moves: [Move; 7],
+  slips: [Slips; 7],
+) with scenarios {
+  set_time_limit(120s)
+  (_, journey) = rehearse(seed, role, moves)
+  with_tool(() => {
+    options = "--seed {seed} --role {role.name}"
+    plain_input = with_undos(journey, moves, [[]; 7]).replace("undo\n", "")
+    direct = run_command(options, input: plain_input).stdout
+    mended = run_command(options, input: with_undos(journey, moves, slips)).stdout
+    check_outcome(from_ending(direct), journey)
+    expect without_undos(mended) == direct
+
+    // A slip is taken back on its own day, and nothing else ever is.
+    for at, page in mended.split_text("======== Day ").list()[1..] {
+      expect page.count("\nTaken back.\n")
+        == if journey.log.days[at].resting == :you { 0 } else { slips[at].size }
+    }
+  })
+}
+
 // The rest of each line that starts this way, ignoring any indent.
 fn labeled(text: Str, label: Str) -> List<Str> {
   text.lines().filter_map(line => line.trim().strip_prefix(label)?.trim())

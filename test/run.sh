@@ -21,4 +21,10 @@ long_line() { head -c 10000000 /dev/zero | tr '\0' g; echo; }
 { printf 'sse\nsse\nc\n'; long_line; echo g; long_line; echo; } | "$PROGRAM" --seed 1 --role loyal > watch
 grep -q '^Lookout: You say Greylag pulled nnn, not eee.$' watch
 
+# Twenty thousand calls that are taken back leave the rest of the game as it was.
+{ yes "$(printf 'ssw\nundo')" | head -n 40000; cat moves; } | "$PROGRAM" --seed 1 > undone
+test "$(grep -c '^Taken back\.$' undone)" = 20000
+"$PROGRAM" --seed 1 < moves | sed -n '/^> What do you call/,$p' > direct
+tail -n "$(wc -l < direct)" undone | diff - direct
+
 "$PROGRAM" --help | grep -q usage
