@@ -13,7 +13,11 @@ On each of seven days, you **call** a pull of up to three wingbeats, such as `ss
 one east, or `hover`. You hear the other calls, and then **pull** in secret. Everybody sees the
 drift, which is the real pulls plus a wind of at most one beat on each axis, and **votes** on who
 rests tomorrow. In the end the palace lands on the nearest lake, and every pull is revealed. You can
-type `help`, `map`, `log` or `quit` at any question.
+type `help`, `map`, `log`, `undo` or `quit` at any question.
+
+When you're asked for your real pull, `undo` takes back that day's call, as often as you like, and
+the game goes on as if your new call had been your first. A pull, watch, report or vote can't be
+taken back, since you've already been shown what came of it.
 
 A call is an alibi. In the last game above, press Enter twice, and the drift is 5 west and 2 north
 of what was called. Canada called `sss`, and has too few beats to have made that gap:

@@ -312,6 +312,14 @@ test "quitting after an undo reveals no pulls" with scenarios {
   })
 }
 
+test "the help lists undo, and says what it takes back" with scenarios {
+  with_tool(() => {
+    help = loyal_game(1, "help,").cut_text(call_question).1 else panic("no question")
+    expect help.contains("help, map, log, undo or quit")
+    expect help.contains("undo takes back today's call")
+  })
+}
+
 test "a question is shown before the game waits for its answer" with scenarios {
   with_tool(() => {
     process = start_command("--seed 5")

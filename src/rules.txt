@@ -26,4 +26,5 @@ suspect a flock that you've cleared, and if you're the stray, they can't clear
 anybody. Beware: a clever stray flies true while an innocent flock rests, and
 saves its worst for the last day, when there's no lookout.
 
-At any question, you can type help, map, log or quit.
+At any question, you can type help, map, log, undo or quit. Until you've pulled,
+undo takes back today's call. A pull, watch, report or vote can't be taken back.
