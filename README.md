@@ -69,6 +69,10 @@ in a lie holds it against you, and the rest weigh each report against the drift.
 - **Your moves.** The call, pull, watch, report and vote that are played come from the lines that
   you typed for them, and never from a line that was refused. A vote or a watch goes to the flock
   whose name you began. Reading a pull's letters, and ignoring capitals and spaces, are only tested.
+- **Undo.** You're asked for another call exactly when you type `undo` at the pull question, and
+  it's your last call that's played. Until you've pulled, the game is only read, so a call that you
+  took back changes nothing in it. The day is flown once, with the last calls that you were shown.
+  What `undo` prints, and its refusal at the other questions, are only tested.
 - **Votes.** A loyal computer flock's vote is worked out from the public log and your open vote, and
   nothing else, so never from whether another's report was true. It's never for a flock that the log
   clears, and nobody votes for their own flock. No flock got more votes than the one that rests, and
@@ -89,7 +93,8 @@ and sums are in range, is checked at run time wherever the compiler hasn't prove
 - The screen, over whole generated games. Nothing is printed before the ending but what you could
   know. Your side, the calls, drifts, sightings, reports, cleared flocks, ballots and log are the
   real ones, and so are the ending's pulls, winds, false reports and outcome. A mistake or a command
-  costs no turn.
+  costs no turn. Cut out each `undo` and the call that it took back, and the screen is that of the
+  same game without them.
 - The morning's word on whether Lake Halcyon is still in reach, against a search for a way there.
 - The calls, whom a computer lookout watches, the weighing of suspects and reports, and the stray's
   lies and frames.

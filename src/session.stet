@@ -54,6 +54,9 @@ fn fly(edit game: Game, edit input: io.Reader) {
       or (last replies.watch returned typed and watched == typed)
   }
 
+  // However many calls you take back, just one draws on the game's lots.
+  claim Game.call.calls.size <= 1
+
   // One day is flown, unless you quit, with the calls that you were shown.
   claim Game.fly.calls.size <= 1
   claim if succeeds { Game.fly called }
@@ -92,6 +95,17 @@ fn settle_move(game: Game, edit input: io.Reader) -> Move {
       and last ask_real_pull returned some(pull)
       and result == Move { call, pull }
   }
+
+  // You're asked for another call exactly when you've taken one back, and Enter offers the new one.
+  claim before ask_pull { ask_pull never called or last ask_real_pull returned none }
+  claim before ask_real_pull(_, _, offered) {
+    ask_pull.calls.size == ask_real_pull.calls.size + 1
+      and last ask_pull returned typed
+      and offered == typed
+  }
+
+  // Even for a call that you go on to take back, the calls that you're shown are the game's own.
+  claim before narration.calls(_, shown) { last Game.preview_calls returned made and shown == made }
 
   view = game.view()
   is_resting = view.log.resting() == :you
@@ -162,6 +176,7 @@ fn ask_pull(edit input: io.Reader, view: View, question: Str, suggestion: Pull) 
 fn ask_real_pull(edit input: io.Reader, view: View, call: Pull) -> Pull? {
   claim before replies.pull(reply, offered) { was_just_typed(reply) and offered == call }
   claim if succeeds and result is some(pull) { last replies.pull returned typed and pull == typed }
+  claim if succeeds { (result is none) == was_just_typed("undo") }
 
   question = offering("What do you really pull, in secret?", call)
   ask_until_undo(edit input, view, question, reply => replies.pull(reply, call))
