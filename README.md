@@ -44,47 +44,48 @@ for it from then on. If you're loyal and that happens to you, you're told. A flo
 in a lie holds it against you, and the rest weigh each report against the drift.
 
 ## What's proved
+These rules are proved of the game's state. That the screen shows it rightly is only tested, except
+for the ballots. A *lot* is a random draw that comes from the seed.
+
 - **The flight.** Each day the palace moves by exactly the sum of the working flocks' real pulls and
   the wind, and no later day or vote changes that record. Loyal computer flocks pull just as they
   called. The stray and its lake never change.
 - **Secrets.** The code that talks to you can't read the secrets, and the code that plays the other
   flocks can't print. The ending and the seed are printed only once you've stopped playing. Until
-  then, your view of the flight is the same for any secrets that fit the log, your pulls, the pulls
-  that you watched and your side. No pull depends on who is watched. The calls depend only on the
-  log, your call and the lots, which no pull, report or vote touches. That the lots and the wind
-  don't hint at the deal is only tested. The stray's own pulls and votes can still betray it, and so
-  can the time that a day takes, to a program that measures it.
+  then, your view of the flight holds only the public log, your side, your pulls and the pulls that
+  you watched. No pull depends on who is watched that day. The calls depend only on the log, your
+  call and lots of their own. It's only tested that the lots and the wind give no hint of the
+  secrets. The stray's pulls, reports and votes can still betray it, and so can the time that a day
+  takes, to a program that measures it.
 - **Clearing.** A flock is on your cleared list exactly when there's been a day whose drift it
   couldn't have caused. So it stays there, and the real stray is never cleared, for you or for the
-  others, even if you lie. Printing the list is only tested.
-- **Reports.** Days 2 to 6 each have one report before their poll, about the working flock that was
+  others, even if you lie.
+- **Reports.** Days 2 to 6 each have one report before the vote, about the working flock that was
   really watched, and days 1 and 7 have none. A loyal computer flock's is true. The stray's is
-  worked out from the log, the one pull that it saw, its own part in the deal and a lot. No report
-  changes a drift or your cleared list. Drawing that lot, and printing and marking reports, are only
-  tested.
-- **Knowing the stray.** If you're loyal, you count as knowing the stray exactly when you've seen it
-  break its word or it has falsely reported you, and it's never another flock. Printing that is only
-  tested. A loyal computer flock that has caught another out in either way votes for it at every
-  poll.
-- **Your moves.** The call, pull, watch, report and vote that are played come from the lines that
-  you typed for them, and never from a line that was refused. A vote or a watch goes to the flock
-  whose name you began. Reading a pull's letters, and ignoring capitals and spaces, are only tested.
-- **Undo.** You're asked for another call exactly when you type `undo` at the pull question, and
-  it's your last call that's played. Until you've pulled, the game is only read, so a call that you
-  took back changes nothing in it. The day is flown once, with the last calls that you were shown.
-  What `undo` prints, and its refusal at the other questions, are only tested.
+  worked out from the log, the one pull that it saw, its own secrets and a lot. Drawing that lot is
+  only tested. No report changes a drift or your cleared list.
+- **Knowing the stray.** If you're loyal, you know the stray exactly when you've seen it break its
+  word or it has falsely reported you, and the flock that you know is always the real stray. A loyal
+  computer flock that has caught a computer stray in either way votes for it from then on.
+- **Your moves.** The pull, watch, report and vote that are played come from the lines that you
+  typed for them, and never from a line that was refused. A vote or a watch goes to the flock whose
+  name you began. The game is handed the last call that you typed, but that it's entered unchanged
+  among the day's calls is only tested. So is reading a pull's letters, Enter, capitals and spaces.
+- **Undo.** You're asked for a second call only if you typed `undo` at the pull question. Nothing in
+  the game changes until you've pulled, so a call that you took back leaves no trace. The day is
+  flown once, with the calls that followed your last one. That `undo` always works at the pull
+  question, and is refused at the others, is only tested.
 - **Votes.** A loyal computer flock's vote is worked out from the public log and your open vote, and
   nothing else, so never from whether another's report was true. It's never for a flock that the log
   clears, and nobody votes for their own flock. No flock got more votes than the one that rests, and
   a tie goes to the one that was named first.
-- **The ballots that you're shown.** The table that's printed after a poll has a row for each flock,
+- **The ballots that you're shown.** The table that's printed after a vote has a row for each flock,
   with the ballot that it cast. Lining up the table, and the sentence under it, are only tested.
 - **The reasons.** The log bears out the reason that's chosen for a flock's vote: a quiet rest was a
   day when the suspect rested and the wind could have made the gap, and a gap or an accusation
-  that's cited was there. That it's the best reason, and the words that it's put in, are only
-  tested.
-- **The landing.** The lake that's chosen for a position is the nearest one. Ties, who wins and what
-  the ending says are only tested.
+  that's cited was there. That it's the best reason is only tested.
+- **The landing.** The lake that's chosen for a position is the nearest one. Ties and who wins are
+  only tested.
 
 The proofs don't say that the program never panics. That days and polls take turns, and that indexes
 and sums are in range, is checked at run time wherever the compiler hasn't proved it.
