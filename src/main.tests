@@ -208,6 +208,33 @@ test "if you're framed you know the stray, though nothing marks the report" with
   })
 }
 
+// The flock that this one voted for, at each poll.
+fn votes_by(output: Str, voter: Str) -> List<Text> {
+  labeled(output, voter).filter_map(row => cells(try row.strip_prefix("->"))[0])
+}
+
+test "a stray that has framed one computer flock doesn't frame another" with scenarios {
+  with_tool(() => {
+    output = loyal_game(309, ",,p,,,p,,,p,")
+    expect labeled(output, "Lookout:") == [
+      "Pinkfoot says Greylag pulled ee, not eee.",
+      "Pinkfoot says Canada pulled sse, as called.",
+    ]
+
+    expect votes_by(output, "Pinkfoot")[2] == "Greylag"
+  })
+}
+
+test "a stray that has called a lookout a liar doesn't frame another flock" with scenarios {
+  with_tool(() => {
+    output = loyal_game(18, ",,c,,,g,,,s,")
+    expect labeled(output, "Lookout:")
+      == ["Canada says Pinkfoot pulled www, not sse.", "Pinkfoot says Snow pulled sss, as called."]
+
+    expect votes_by(output, "Pinkfoot")[2] == "Canada"
+  })
+}
+
 test "if you rest all week, you keep lookout on days 2 to 6 alone" with scenarios {
   with_tool(() => {
     // Calling www gets you sent to rest, and false reports keep you there.
