@@ -149,6 +149,16 @@ pub fn Game.report(edit self, your_report: Pull?) {
       == computer_report(old @journey.log, @journey.last_sighting(), @computer_stray(), lot)
   }
 
+  // Only one computer flock can break its word. So once the stray has framed one, or been seen to
+  // lie by one, its story is that this flock is the stray, and it frames no other.
+  claim if @journey.computer_frame() is some(frame) and frame.flock != :you {
+    every other: voting.Computer {
+      other == frame.flock
+        or other == @journey.stray
+        or not @journey.has_caught(other, @journey.stray)
+    }
+  }
+
   claimed = if @journey.log.reporter() == :you {
     your_report else panic("it's your turn to report")
   } else {

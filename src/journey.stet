@@ -165,6 +165,15 @@ pub spec fn Journey.has_caught(self, witness: Flock, suspect: Flock) -> Bool {
   any at in 0..@log.days.size { @caught_out(at, witness, suspect) }
 }
 
+// The report about the day that was just flown, if a computer flock made it and it's false.
+pub spec fn Journey.computer_frame(self) -> Sighting? {
+  day = try @log.days.last()
+  secret = try @secrets.last()
+  report = try @log.report_on(@log.days.size - 1)
+  is_false = report.pull != secret.pulls[Int(report.flock)]
+  if day.resting != :you and is_false { report } else { none }
+}
+
 pub fn Journey.landing(self) -> Lake { sky.landing(@log.position(), @wanted) }
 
 // If the palace lands on the third lake, which nobody wanted, everybody loses.
