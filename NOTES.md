@@ -30,6 +30,9 @@
 11. An answer that was taken back leaves no trace. The same seed and the same final answers give the
     same flight, log and ending.
 12. `undo` never costs me a turn, and never reaches into an earlier day.
+13. No frame contradicts the stray's earlier story. Once it has framed a computer flock, or a
+    computer lookout has reported it breaking its word, it never frames a different computer flock,
+    and reports the truth instead. It may frame the same flock again, or me.
 
 ## Other rules
 - You may lie on either side, in a pull or a report. Loyal computer flocks keep their word, and

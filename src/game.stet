@@ -166,6 +166,15 @@ pub fn Game.report(edit self, your_report: Pull?) {
   }
 
   @journey.record_report(claimed)
+
+  prove every other: voting.Computer {
+    if @journey.stray != :you and other != @journey.stray {
+      @journey.has_caught(other, @journey.stray)
+        == voting.are_at_odds(@journey.log, other, @journey.stray)
+    }
+  } by {
+    the_log_shows_who_was_caught(@journey, other, @journey.stray)
+  }
 }
 
 fn computer_report(log: Logbook, seen: Sighting, traitor: Stray?, lot: F64) -> Pull {

@@ -4,6 +4,7 @@ import ./evidence
 import ./logbook { Ballots, Day, Flock, Logbook, Pulls, Sighting }
 import ./sky { Pull, Vector, WrongLake }
 import ./suspicion
+import ./voting
 
 // `caution` is how many wingbeats of damage it would give up to be sure of not being sent to rest.
 pub data Stray { flock: Flock, wanted: WrongLake, caution: F64 }
@@ -95,10 +96,17 @@ const most_framing = 0.8
 
 // The pull that it reports, as the lookout of the day that was just flown. `lot` is from 0 to 1.
 pub fn Stray.report(self, log: Logbook, seen: Sighting, lot: F64) -> Pull {
+  claim if result != seen.pull and seen.flock != :you {
+    every other: voting.Computer {
+      other == seen.flock or not voting.are_at_odds(log, other, @flock)
+    }
+  }
+
   day = log.days[log.days.size - 1]
 
   // If you really lied, the truth will do. And nobody would believe it of a flock that's cleared.
   if day.belies_call(seen) or evidence.is_cleared(log.days, seen.flock) { return seen.pull }
+  if @blames_another(log, seen.flock) { return seen.pull }
 
   risk = @risk_of_rest(suspicion.weigh(log))
   if lot >= least_framing + (most_framing - least_framing) * risk { return seen.pull }
@@ -107,6 +115,14 @@ pub fn Stray.report(self, log: Logbook, seen: Sighting, lot: F64) -> Pull {
   lies = sky.all_pulls.filter(pull => pull != seen.pull)
   lies.max_by(pull => suspicion.fit(day, Sighting { ..seen, pull }, seen.flock))
     else panic("there's more than one pull")
+}
+
+// Whether its story so far is that some other computer flock is the stray: one that it framed, or
+// that reported it. Only one of them can break its word, though you always can.
+fn Stray.blames_another(self, log: Logbook, flock: Flock) -> Bool {
+  flock != :you and voting.computers.any(other => {
+    other != flock and voting.day_caught(log, other, @flock) is not none
+  })
 }
 
 // `ballots` has the vote that each flock would cast if it were loyal, which anybody can work out.

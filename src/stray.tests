@@ -62,6 +62,31 @@ test "a frame fits the drift" {
 
 test "the stray doesn't frame a flock that the drifts have cleared" { expect frames_after(6) == 0 }
 
+// Whom Snow is willing to frame, after a calm day for each of these lookouts and the flock that it
+// accused.
+fn framed_after(accusations: [(Flock, Flock)]) -> List<Flock> {
+  var log = Logbook { days: [Day { resting: none, calls, drift: logbook.total(calls, none) }] }
+  for (lookout, accused) in accusations {
+    log.days.push(Day { resting: lookout, calls, drift: logbook.total(calls, lookout) })
+    log.reports.push(Sighting { flock: accused, pull: Pull { east: 0, south: 2 } })
+  }
+
+  log.days.push(Day { resting: :snow, calls, drift: logbook.total(calls, :snow) })
+  logbook.workers(:snow)
+    .filter(flock => snow.report(log, Sighting { flock, pull: usual }, 0.0) != usual)
+}
+
+test "once it's at odds with a computer flock, the stray frames just that one, or you" {
+  expect framed_after([(:snow, :canada)]) == [Flock.you, Flock.canada]
+  expect framed_after([(:canada, :snow)]) == [Flock.you, Flock.canada]
+  expect framed_after([(:snow, :canada), (:greylag, :snow)]) == [Flock.you]
+}
+
+test "a quarrel with you, or between others, doesn't tie the stray to a story" {
+  quarrel: (Flock, Flock) = each((:snow, :you), (:you, :snow), (:canada, :you), (:you, :canada))
+  expect framed_after([quarrel]) == logbook.workers(:snow)
+}
+
 test "a lookout makes a small lie not worth the risk" {
   wary = Stray { ..snow, caution: 12.0 }
   day = Day { resting: none, calls, drift: logbook.total(calls, none) }

@@ -52,7 +52,7 @@ pub spec fn are_at_odds(log: Logbook, first: Flock, second: Flock) -> Bool {
 // The index of the first day on which the voter caught the suspect out, in a pull or a report. The
 // logbook is enough to tell, since a loyal flock reports what it saw and pulls what it called. The
 // stray goes by the same rule, and so stands by its own lies.
-fn day_caught(log: Logbook, voter: Computer, suspect: Flock) -> Int? {
+pub fn day_caught(log: Logbook, voter: Computer, suspect: Flock) -> Int? {
   claim (result is not none) == are_at_odds(log, voter, suspect)
 
   for at in 0..log.days.size {
