@@ -235,6 +235,20 @@ test "a stray that has called a lookout a liar doesn't frame another flock" with
   })
 }
 
+test "the stray reports the truth when no false pull fits the drift" with scenarios {
+  with_tool(() => {
+    (seed, gap, words) = each(
+      (1127, "1 east, 1 south", "Greylag says you pulled sse, as called."),
+      (411, "1 south", "Greylag says Barnacle pulled sss, as called."),
+    )
+
+    output = loyal_game(seed, ",,g,,,")
+    expect labeled(output, "Gap")[1] == gap
+    expect labeled(output, "Lookout:") == [words]
+    expect not output.contains("You know that")
+  })
+}
+
 test "if you rest all week, you keep lookout on days 2 to 6 alone" with scenarios {
   with_tool(() => {
     // Calling www gets you sent to rest, and false reports keep you there.
