@@ -149,6 +149,11 @@ pub fn Game.report(edit self, your_report: Pull?) {
       == computer_report(old @journey.log, @journey.last_sighting(), @computer_stray(), lot)
   }
 
+  // The drift never gives a frame away, even to a player who knows that their own word was kept.
+  claim if @journey.computer_frame() is some(frame) {
+    @journey.log.days.last() is some(day) and journey.adds_up(frame, day)
+  }
+
   // Only one computer flock can break its word. So once the stray has framed one, or been seen to
   // lie by one, its story is that this flock is the stray, and it frames no other.
   claim if @journey.computer_frame() is some(frame) and frame.flock != :you {

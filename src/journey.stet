@@ -59,6 +59,14 @@ spec fn could_report(report: Sighting, secret: Secret, day: Day, stray: Flock) -
       or report.pull == secret.pulls[Int(report.flock)])
 }
 
+// Whether the reported pull, the other working flocks' calls and a possible wind make the drift.
+pub spec fn adds_up(report: Sighting, day: Day) -> Bool {
+  var pulls = day.calls
+  pulls[Int(report.flock)] = report.pull
+  (east, south) = shortfall(day, pulls)
+  -1 <= east <= 1 and -1 <= south <= 1
+}
+
 // East and south, added up over all six flocks, less the one that rests.
 pub spec fn working_sum(pulls: Pulls, resting: Flock?) -> (Int, Int) {
   [a, b, c, d, e, f] = pulls
