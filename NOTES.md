@@ -33,6 +33,8 @@
 13. No frame contradicts the stray's earlier story. Once it has framed a computer flock, or a
     computer lookout has reported it breaking its word, it never frames a different computer flock,
     and reports the truth instead. It may frame the same flock again, or me.
+14. Every frame fits that day's drift: the reported pull, the other working flocks' calls (mine too)
+    and a possible wind add up to it. If no false pull fits, the stray reports the truth.
 
 ## Other rules
 - You may lie on either side, in a pull or a report. Loyal computer flocks keep their word, and
@@ -63,8 +65,8 @@
 - The flocks start out half again as suspicious of you as of one another, whichever side you're on.
 - A flock's remark on its vote is true to the log, even the stray's. It calls a day quiet only if
   the wind could have made that day's gap. It may cite a report, which needn't have been true.
-- The stray frames only a flock that kept its word and isn't cleared, with a pull that fits the
-  drift. It then votes and talks as if its report were true, and denies a true one about itself.
+- The stray frames only a flock that kept its word and isn't cleared. It then votes and talks as if
+  its report were true, and denies a true one about itself.
 - A computer stray calls as a loyal flock would. It votes as one would too, unless another vote
   would save it from resting. How boldly it lies varies from game to game.
 - Enter takes the suggested pull, but a vote or a watch has to be typed. Capitals don't matter.

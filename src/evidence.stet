@@ -1,5 +1,5 @@
 // What the recorded drifts rule out. Only two flocks can break their word: the stray, and you.
-import ./logbook { Day, Flock }
+import ./logbook { Day, Flock, Sighting }
 import ./sky { Pull, Vector }
 
 // The part of a day's drift that's left once the calls of all but these flocks are taken out.
@@ -8,6 +8,12 @@ pub fn unexplained(day: Day, first: Flock, second: Flock) -> Vector {
   if day.resting != first { rest = rest.plus(day.calls[Int(first)].vector()) }
   if day.resting != second and second != first { rest = rest.plus(day.calls[Int(second)].vector()) }
   rest
+}
+
+// Whether the wind could have made the rest of the drift, if just this flock broke its word.
+pub fn allows(day: Day, sighting: Sighting) -> Bool {
+  rest = unexplained(day, sighting.flock, sighting.flock)
+  rest.minus(sighting.pull.vector()).beats_beyond_wind() == 0
 }
 
 // Whether no wind and no lies could have made this drift, if the suspect were the stray.

@@ -96,6 +96,10 @@ const most_framing = 0.8
 
 // The pull that it reports, as the lookout of the day that was just flown. `lot` is from 0 to 1.
 pub fn Stray.report(self, log: Logbook, seen: Sighting, lot: F64) -> Pull {
+  claim if result != seen.pull {
+    log.days.last() is some(day) and evidence.allows(day, Sighting { ..seen, pull: result })
+  }
+
   claim if result != seen.pull and seen.flock != :you {
     every other: voting.Computer {
       other == seen.flock or not voting.are_at_odds(log, other, @flock)
@@ -111,10 +115,12 @@ pub fn Stray.report(self, log: Logbook, seen: Sighting, lot: F64) -> Pull {
   risk = @risk_of_rest(suspicion.weigh(log))
   if lot >= least_framing + (most_framing - least_framing) * risk { return seen.pull }
 
-  // It picks the lie that makes the best case, given the drift.
-  lies = sky.all_pulls.filter(pull => pull != seen.pull)
-  lies.max_by(pull => suspicion.fit(day, Sighting { ..seen, pull }, seen.flock))
-    else panic("there's more than one pull")
+  // Of the lies that fit the drift, if there are any, it picks the one that makes the best case.
+  lies = sky.all_pulls.filter(pull => {
+    pull != seen.pull and evidence.allows(day, Sighting { ..seen, pull })
+  })
+
+  lies.max_by(pull => suspicion.fit(day, Sighting { ..seen, pull }, seen.flock)) else seen.pull
 }
 
 // Whether its story so far is that some other computer flock is the stray: one that it framed, or

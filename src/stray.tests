@@ -60,6 +60,31 @@ test "a frame fits the drift" {
   expect reports_after(2).all(pull => pull.vector().minus(usual.vector()).beats_beyond_wind() == 0)
 }
 
+// The pulls that would make this gap along with some wind, if all the other calls were kept.
+fn pulls_for_gap(call: Pull, gap: Vector) -> List<Pull> {
+  sky.all_pulls.filter(pull => {
+    -1 <= call.east + gap.east - pull.east <= 1 and -1 <= call.south + gap.south - pull.south <= 1
+  })
+}
+
+test "whatever the call and the gap, the stray frames if a false pull fits, and only then" {
+  (call, flock) = (each(sky.all_pulls), each(Flock.you, Flock.canada))
+  var today = calls
+  today[Int(flock)] = call
+  for east in -8..=8 {
+    for south in -8..=8 {
+      gap = Vector { east, south }
+      log = Logbook {
+        days: [Day { resting: :snow, calls: today, drift: logbook.total(today, :snow).plus(gap) }],
+      }
+
+      lies = pulls_for_gap(call, gap).filter(pull => pull != call)
+      said = snow.report(log, Sighting { flock, pull: call }, 0.0)
+      expect if lies.is_empty() { said == call } else { lies.has(said) }
+    }
+  }
+}
+
 test "the stray doesn't frame a flock that the drifts have cleared" { expect frames_after(6) == 0 }
 
 // Whom Snow is willing to frame, after a calm day for each of these lookouts and the flock that it
