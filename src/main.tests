@@ -91,6 +91,57 @@ test "the morning holds out no hope of a wind that can't blow" with scenarios {
   })
 }
 
+// The last morning's figure, and the two lines under that day's calls.
+fn last_outlook(output: Str) -> List<Str> {
+  lines = (output.cut_text("======== Day 7").1 else panic("no last day")).lines()
+  at = lines.find_where(line => line.starts_with("As called")) else panic("no forecast")
+  [lines[1], lines[at], lines[at + 1]]
+}
+
+test "the mornings promise no more than the best case, and day 7 gives the margin" with scenarios {
+  with_tool(() => {
+    output = loyal_game(772, "sss,sss,b,".repeat(7))
+    expect labeled(output, "Lake Halcyon is")[0]
+      == "42 east, 66 south, with at most 20 wingbeats to spare."
+    expect last_outlook(output) == [
+      "Lake Halcyon is 10 east, 12 south, with at most 13 wingbeats to spare.",
+      "As called, the palace ends up 4 west, 3 north of Lake Halcyon.",
+      "A gap of 7 west or 8 north would miss it.",
+    ]
+
+    expect labeled(output, "Gap")[6] == "7 west"
+    expect output.contains("The palace comes down on Westmere.")
+  })
+}
+
+// You're the stray, and tell this lie for three days, which gets you sent to rest for the others.
+fn caught_straying(seed: Int, lie: Str) -> Text {
+  input = "\n{lie}\nb\n".repeat(3) + "b\n\nb\n".repeat(3)
+  run_command("--seed {seed} --role stray", input).stdout
+}
+
+test "the stray is shown the margin too, unless the calls alone would miss" with scenarios {
+  with_tool(() => {
+    expect last_outlook(caught_straying(0, "www")) == [
+      "Lake Halcyon is 15 east, 16 south, with at most 4 wingbeats to spare.",
+      "As called, the palace ends up 8 west, 8 north of Lake Halcyon.",
+      "A gap of 3 west or 3 north would miss it.",
+    ]
+
+    expect last_outlook(caught_straying(5, "nnn")) == [
+      "Lake Halcyon is 15 east, 19 south, with at most 1 wingbeat to spare.",
+      "As called, the palace ends up 10 west, 9 north of Lake Halcyon.",
+      "A gap of 1 west or 2 north would miss it.",
+    ]
+
+    expect last_outlook(caught_straying(2, "nnn")) == [
+      "Lake Halcyon is 17 east, 20 south, out of reach unless the wind helps.",
+      "As called, the palace ends up 11 west, 11 north of Lake Halcyon.",
+      "That misses it.",
+    ]
+  })
+}
+
 test "no flock says that a day with a lie in it went smoothly" with scenarios {
   with_tool(() => {
     output = loyal_game(8, "sse,sse,p,sss,eee,p,")
