@@ -73,12 +73,44 @@ test "the morning's outlook is what a search for a way home finds" {
 
       outlook = morning(log).lines()[1]
       if can_land_at_home(position, beats, 0) {
+        expect outlook.contains(", with at most ")
         expect outlook.ends_with("to spare.") and not outlook.contains("-")
       } else if can_land_at_home(position, beats, days_left) {
         expect outlook.ends_with("out of reach unless the wind helps.")
       } else {
         expect outlook.ends_with("and out of reach.")
       }
+    }
+  }
+}
+
+// The west and north in a line such as "A gap of 7 west or 8 north would miss it."
+fn margin_in(line: Str) -> (Int, Int)? {
+  figures = try line.strip_prefix("A gap of ")?.strip_suffix(" north would miss it.")
+  (across, down) = figures.cut_text(" west or ")
+  (try across.to_int(), try down?.to_int())
+}
+
+test "the palace misses Lake Halcyon exactly when the gap reaches the margin that's shown" {
+  end = sky.home.plus(Vector { east: each(-13..=3), south: each(-13..=3) })
+  called = [south, south, south, south, south, east]
+  day = Day { resting: :canada, calls: called, drift: sky.still }
+  log = Logbook {
+    days: List.filled(5, day) + [Day { ..day, drift: end.minus(logbook.total(called, :canada)) }],
+    polls: List.filled(6, [Flock.canada; 6]),
+  }
+
+  line = calls(log, called).lines()[3]
+  if sky.landing(end, Lake.westmere) != :halcyon {
+    expect line == "That misses it."
+    return
+  }
+
+  (to_west, to_north) = margin_in(line) else panic("no margin in: {line}")
+  for across in -15..=15 {
+    for down in -15..=15 {
+      lake = sky.landing(end.minus(Vector { east: across, south: down }), Lake.westmere)
+      expect (lake != :halcyon) == (across >= to_west or down >= to_north)
     }
   }
 }
