@@ -35,12 +35,16 @@
     and reports the truth instead. It may frame the same flock again, or me.
 14. Every frame fits that day's drift: the reported pull, the other working flocks' calls (mine too)
     and a possible wind add up to it. If no false pull fits, the stray reports the truth.
+15. When I'm shown a margin, the palace misses Lake Halcyon exactly when the gap reaches it in
+    either direction.
 
 ## Other rules
 - You may lie on either side, in a pull or a report. Loyal computer flocks keep their word, and
   allow for your not keeping yours before they clear anybody. So when you're the stray, nobody is
   cleared.
-- "Wingbeats to spare" is the best case: it adds up the leeway on both axes.
+- "With at most 13 wingbeats to spare" is the best case: it adds up the leeway on both axes.
+- Under day 7's calls, on either side, the margin is the smallest gap west, and the smallest north,
+  that would land the palace on another lake. If the calls alone would, it says "That misses it."
 - Days aren't padded to a fixed time, so a program that times them can tell when the stray rests.
 - The first day has no resting flock, and the last has no vote. A flock may rest many days running.
 - A resting flock neither calls nor pulls, but it votes. Nobody may vote for their own flock.

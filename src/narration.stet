@@ -24,7 +24,7 @@ pub fn role(view: View) -> Text {
 
 pub fn morning(log: Logbook) -> Text {
   outlook = if course.is_in_reach(log, sky.calm) {
-    "with {course.slack(log).with_noun("wingbeat", "wingbeats")} to spare"
+    "with at most {course.slack(log).with_noun("wingbeat", "wingbeats")} to spare"
   } else if course.is_in_reach(log, sky.tailwind) {
     "out of reach unless the wind helps"
   } else {
@@ -61,7 +61,10 @@ pub fn calls(log: Logbook, called: Pulls) -> Text {
   if log.days_left() == 1 {
     end = log.position().plus(logbook.total(called, log.resting()))
     text.add("\nAs called, the palace ends up {bearing(end)}.")
-    text.add("\nMore than {sky.leeway} west or {sky.leeway} north, and another lake is nearer.")
+    text.add(match sky.margin(end) {
+      some(margin) => "\nA gap of {margin.west} west or {margin.north} north would miss it."
+      none => "\nThat misses it."
+    })
   }
 
   text

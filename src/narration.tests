@@ -43,7 +43,7 @@ test "as the stray, you're shown how much each flock is doubted" {
 test "the morning gives the way home and the slack" {
   expect morning(Logbook {}).lines() == [
     "======== Day 1 of 7 ========",
-    "Lake Halcyon is 42 east, 66 south, with 20 wingbeats to spare.",
+    "Lake Halcyon is 42 east, 66 south, with at most 20 wingbeats to spare.",
     "All six flocks are on the ropes.",
   ]
 }

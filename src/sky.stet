@@ -134,3 +134,23 @@ pub fn landing(position: Vector, wanted: WrongLake) -> Lake {
   if short.east == short.south { return wanted }
   if short.east > short.south { :westmere } else { :northwater }
 }
+
+// The smallest gap in each direction that would bring the palace down on another lake.
+pub data Margin { west: Int, north: Int }
+
+// For a palace that's headed to this position. It's none if that already misses Lake Halcyon.
+pub fn margin(position: Vector) -> Margin? {
+  short = home.minus(position)
+  if short.east > leeway or short.south > leeway { return none }
+  Margin { west: leeway + 1 - short.east, north: leeway + 1 - short.south }
+}
+
+// There's a margin just when the palace is headed for Lake Halcyon, and then it misses exactly when
+// the gap reaches that margin in either direction.
+pub proof fn the_margin_is_exact(position: Vector, gap: Vector, wanted: WrongLake) {
+  claim (margin(position) is not none) == (landing(position, wanted) == :halcyon)
+  claim if margin(position) is some(least) {
+    (landing(position.plus(gap), wanted) != :halcyon)
+      == (-gap.east >= least.west or -gap.south >= least.north)
+  }
+}
