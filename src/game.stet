@@ -208,10 +208,18 @@ pub fn Game.vote(edit self, your_vote: voting.Computer) -> Ballots {
   }
 
   // Nobody votes for their own flock, and a loyal flock never accuses one that it knows is
-  // innocent.
+  // innocent. Nor does the stray, while it has another to suspect.
   claim every voter: Flock { result[Int(voter)] != voter }
   claim every voter: voting.Computer {
     voter == @journey.stray or not evidence.is_cleared(@journey.log.days, result[Int(voter)])
+  }
+
+  claim every voter: voting.Computer {
+    if evidence.is_cleared(@journey.log.days, result[Int(voter)]) {
+      every other: Flock {
+        other == voter or evidence.is_cleared(@journey.log.days, other)
+      }
+    }
   }
 
   // A loyal flock that has caught a computer flock out votes for it, whoever you accuse.

@@ -300,6 +300,17 @@ test "the stray reports the truth when no false pull fits the drift" with scenar
   })
 }
 
+test "the stray doesn't vote for a cleared flock, even to save itself" with scenarios {
+  with_tool(() => {
+    output = loyal_game(12344, ",,p,")
+    expect labeled(output, "Cleared:") == ["Canada, Pinkfoot."]
+    expect votes_by(output, "Greylag")[0] is "Barnacle" | "Snow"
+    expect output.contains(
+      "Greylag must rest, with 2 of 6 votes. A tie goes to the first one named."
+    )
+  })
+}
+
 test "if you rest all week, you keep lookout on days 2 to 6 alone" with scenarios {
   with_tool(() => {
     // Calling www gets you sent to rest, and false reports keep you there.
