@@ -37,6 +37,8 @@
     and a possible wind add up to it. If no false pull fits, the stray reports the truth.
 15. When I'm shown a margin, the palace misses Lake Halcyon exactly when the gap reaches it in
     either direction.
+16. No computer flock votes for a flock that's cleared for everybody while it has another to
+    suspect. That goes for the stray too, even to save itself.
 
 ## Other rules
 - You may lie on either side, in a pull or a report. Loyal computer flocks keep their word, and
@@ -71,8 +73,8 @@
   the wind could have made that day's gap. It may cite a report, which needn't have been true.
 - The stray frames only a flock that kept its word and isn't cleared. It then votes and talks as if
   its report were true, and denies a true one about itself.
-- A computer stray calls as a loyal flock would. It votes as one would too, unless another vote
-  would save it from resting. How boldly it lies varies from game to game.
+- A computer stray calls as a loyal flock would. It votes as one would too, unless a vote for
+  another suspect would save it from resting. How boldly it lies varies from game to game.
 - Enter takes the suggested pull, but a vote or a watch has to be typed. Capitals don't matter.
 - At the pull question, `undo` prints "Taken back." and asks for your call again, without the
   morning's lines. At any other, it prints "That can't be taken back." and repeats the question. It

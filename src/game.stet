@@ -250,7 +250,10 @@ pub fn Game.vote(edit self, your_vote: voting.Computer) -> Ballots {
     ballots[Int(voter)] = voting.loyal_vote(@journey.log, voter, your_vote)
   }
 
-  if @computer_stray() is some(traitor) { ballots[Int(traitor.flock)] = traitor.vote(ballots) }
+  if @computer_stray() is some(traitor) {
+    ballots[Int(traitor.flock)] = traitor.vote(@journey.log, ballots)
+  }
+
   @journey.record_poll(ballots)
   ballots
 }

@@ -132,14 +132,18 @@ fn Stray.blames_another(self, log: Logbook, flock: Flock) -> Bool {
 }
 
 // `ballots` has the vote that each flock would cast if it were loyal, which anybody can work out.
-// The stray casts its own, unless it would be sent to rest and another vote would save it.
-pub fn Stray.vote(self, ballots: Ballots) -> Flock {
+// The stray casts its own, unless it would be sent to rest and another vote would save it. A
+// vote for a flock that's cleared would give it away.
+pub fn Stray.vote(self, log: Logbook, ballots: Ballots) -> Flock {
   claim if result != ballots[Int(@flock)] {
-    logbook.elected(ballots) == @flock and result != @flock
+    logbook.elected(ballots) == @flock
+      and result != @flock
+      and not evidence.is_cleared(log.days, result)
   }
 
   if logbook.elected(ballots) == @flock {
     for scapegoat in Flock.all {
+      if evidence.is_cleared(log.days, scapegoat) { continue }
       var changed = ballots
       changed[Int(@flock)] = scapegoat
       if logbook.elected(changed) != @flock { return scapegoat }

@@ -28,9 +28,18 @@ test "on the last day, even a timid stray goes for its lake" {
 }
 
 test "the stray changes its vote only to save itself" {
-  expect snow.vote([:canada, :snow, :snow, :canada, :snow, :you]) == :canada
-  expect snow.vote([:canada, :snow, :snow, :snow, :snow, :you]) == :you
-  expect snow.vote([:canada, :canada, :snow, :canada, :snow, :you]) == :you
+  expect snow.vote(Logbook {}, [:canada, :snow, :snow, :canada, :snow, :you]) == :canada
+  expect snow.vote(Logbook {}, [:canada, :snow, :snow, :snow, :snow, :you]) == :you
+  expect snow.vote(Logbook {}, [:canada, :canada, :snow, :canada, :snow, :you]) == :you
+}
+
+test "to save itself, the stray passes over a cleared flock for one that's still a suspect" {
+  // Canada rested on a day with a gap that you couldn't have made alone.
+  drift = logbook.total(calls, :canada).minus(Vector { east: 6, south: 0 })
+  log = Logbook { days: [Day { resting: :canada, calls, drift }] }
+  ballots: Ballots = [:canada, :greylag, :snow, :snow, :barnacle, :you]
+  expect snow.vote(Logbook {}, ballots) == :canada
+  expect snow.vote(log, ballots) == :greylag
 }
 
 // What Snow reports of Canada's pull, in 400 tries. Snow was the only flock to call east on the
