@@ -323,6 +323,17 @@ test "if you rest all week, you keep lookout on days 2 to 6 alone" with scenario
   })
 }
 
+test "on day 7, which has no lookout, you just rest" with scenarios {
+  with_tool(() => {
+    expect caught_straying(0, "www").lines().filter(line => line.starts_with("You rest")) == [
+      "You rest today, and can only watch.",
+      "You rest today, and can only watch.",
+      "You rest today, and can only watch.",
+      "You rest today.",
+    ]
+  })
+}
+
 const call_question = "> What do you call? (Enter for sse)\n"
 const vote_question = "> Who must rest tomorrow? (b, c, g, p or s)\n"
 const watch_question = "> Whose rope do you watch? (b, c, g, p or s)\n"
@@ -691,7 +702,8 @@ fn check_flight(page: Str, journey: Journey, at: Int) {
   day = journey.log.days[at]
   expect page.lines()[2] == match day.resting {
     none => "All six flocks are on the ropes."
-    some(:you) => "You rest today, and can only watch."
+    some(:you) if page.contains(watch_question) => "You rest today, and can only watch."
+    some(:you) => "You rest today."
     some(flock) => "{flock.title} rests today."
   }
 
