@@ -49,6 +49,7 @@
   that would land the palace on another lake. If the calls alone would, it says "That misses it."
 - Days aren't padded to a fixed time, so a program that times them can tell when the stray rests.
 - The first day has no resting flock, and the last has no vote. A flock may rest many days running.
+- If you rest on days 2 to 6, the morning adds that you "can only watch". On day 7 it doesn't.
 - A resting flock neither calls nor pulls, but it votes. Nobody may vote for their own flock.
 - A computer lookout picks whom to watch by lot, favoring those it suspects, and passing over any
   that the drifts clear. The stray picks the same way. It sometimes frames the flock that it

@@ -33,7 +33,8 @@ pub fn morning(log: Logbook) -> Text {
 
   resting = match log.resting() {
     none => "All six flocks are on the ropes."
-    some(:you) => "You rest today, and can only watch."
+    some(:you) if log.next_lookout() == :you => "You rest today, and can only watch."
+    some(:you) => "You rest today."
     some(flock) => "{flock.title} rests today."
   }
 
