@@ -1,11 +1,9 @@
 # Notes
 
 ## Open questions
-- Should `undo` take back a watch? It was asked for "at any question but the vote", which includes
-  the report question, where the last answer is the watch. But by then you've seen that flock's real
-  pull, so watching again would show you a second one, or all five, against rules 5 and 8. Those
-  rules are kept, and `undo` there says "That can't be taken back." To mend a slip in a watch, the
-  game would have to ask you to confirm it before it shows the drift and the pull.
+- May the stray frame a flock again after a second computer flock has reported it? It "may frame the
+  same flock again", but after such a report must "never frame a different computer flock". Rule 13
+  takes the second as the stronger, so a stray that's at odds with two computer flocks frames neither.
 
 ## Rules that must always hold
 1. The palace moves by exactly the sum of the working flocks' pulls and the wind. A resting flock
@@ -47,7 +45,8 @@
 - "With at most 13 wingbeats to spare" is the best case: it adds up the leeway on both axes.
 - Under day 7's calls, on either side, the margin is the smallest gap west, and the smallest north,
   that would land the palace on another lake. If the calls alone would, it says "That misses it."
-- Days aren't padded to a fixed time, so a program that times them can tell when the stray rests.
+- Days needn't be padded to a fixed time, though a program that times them can tell when the stray
+  rests.
 - The first day has no resting flock, and the last has no vote. A flock may rest many days running.
 - If you rest on days 2 to 6, the morning adds that you "can only watch". On day 7 it doesn't.
 - A resting flock neither calls nor pulls, but it votes. Nobody may vote for their own flock.
@@ -73,13 +72,16 @@
 - A flock's remark on its vote is true to the log, even the stray's. It calls a day quiet only if
   the wind could have made that day's gap. It may cite a report, which needn't have been true.
 - The stray frames only a flock that kept its word and isn't cleared. It then votes and talks as if
-  its report were true, and denies a true one about itself.
+  its report were true, and denies a true one about itself. It needn't deny a report from a lookout
+  that's cleared for everybody.
 - A computer stray calls as a loyal flock would. It votes as one would too, unless a vote for
   another suspect would save it from resting. How boldly it lies varies from game to game.
 - Enter takes the suggested pull, but a vote or a watch has to be typed. Capitals don't matter.
 - At the pull question, `undo` prints "Taken back." and asks for your call again, without the
   morning's lines. At any other, it prints "That can't be taken back." and repeats the question. It
   has to be typed in full, and it passes over commands and refused lines.
+- A watch can't be taken back, since a second one would show you a second pull. It needs no
+  confirming.
 - Quitting, or the end of input, reveals the pulls so far and the stray, and exits with 0. If you
   quit at the report question, that day's pulls are revealed, and it has no report.
 - The seed is shown only at the end, since it gives the deal away. A fresh one has up to 18 digits,
