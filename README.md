@@ -100,9 +100,9 @@ and sums are in range, is checked at run time wherever the compiler hasn't prove
 - The calls, whom a computer lookout watches, the weighing of suspects and reports, and the stray's
   lies and frames.
 - The odds of each deal and each wind, and that there are too many fresh seeds to try them all.
-- The balance, with scripted players who always call `sse`. A loyal player wins about 66% by
-  watching and voting at random, and 81% by reading the gaps and reports. A stray wins about 34% by
-  lying every day, and 71% by choosing when to lie and to frame. That's over seeds 0 to 19,999. The
+- The balance, with scripted players who always call `sse`. A loyal player wins about 65% by
+  watching and voting at random, and 80% by reading the gaps and reports. A stray wins about 34% by
+  lying every day, and 70% by choosing when to lie and to frame. That's over seeds 0 to 19,999. The
   tests hold the first 500 to within four points.
 
 ## The code

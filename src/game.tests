@@ -257,8 +257,8 @@ test "a loyal player can lose, and wins more often by reading the gaps" {
   set_time_limit(240s)
   careless = games(:careless, 500)
   sharp = games(:sharp, 500)
-  expect wins_about(66, careless)
-  expect wins_about(81, sharp)
+  expect wins_about(65, careless)
+  expect wins_about(80, sharp)
   expect wins(sharp) - wins(careless) >= 50  // Care is worth ten points or more.
 
   // A vote that's really random names the stray one time in five, on every day.
@@ -272,5 +272,5 @@ test "a player who strays has to lie, and does best to choose when" {
   set_time_limit(240s)
   expect wins(games(:honest, 200)) == 0
   expect wins_about(34, games(:brazen, 500))
-  expect wins_about(71, games(:cunning, 500))
+  expect wins_about(70, games(:cunning, 500))
 }
