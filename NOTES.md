@@ -3,7 +3,8 @@
 ## Open questions
 - May the stray frame a flock again after a second computer flock has reported it? It "may frame the
   same flock again", but after such a report must "never frame a different computer flock". Rule 13
-  takes the second as the stronger, so a stray that's at odds with two computer flocks frames neither.
+  takes the second as the stronger, so a stray that's at odds with two computer flocks can frame
+  only you.
 
 ## Rules that must always hold
 1. The palace moves by exactly the sum of the working flocks' pulls and the wind. A resting flock

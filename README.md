@@ -28,6 +28,9 @@ of what was called. Canada called `sss`, and has too few beats to have made that
 The others lean toward whoever you accuse, so your reading of the gaps matters. If you're the stray,
 lie when somebody else's call fits the gap, and fly true while they rest.
 
+Each morning gives the most wingbeats that you could spare. On day 7 you're shown the real margin,
+as in "A gap of 7 west or 8 north would miss it."
+
 ### The lookout
 On days 2 to 6, the resting flock is the lookout. After the calls, it secretly **watches** one
 working flock, and sees its real pull. After the drift, it **reports** to everybody:
@@ -64,6 +67,10 @@ for the ballots. A *lot* is a random draw that comes from the seed.
   really watched, and days 1 and 7 have none. A loyal computer flock's is true. The stray's is
   worked out from the log, the one pull that it saw, its own secrets and a lot. Drawing that lot is
   only tested. No report changes a drift or your cleared list.
+- **Frames.** When a computer stray makes a false report, that pull, the other working flocks' calls
+  and a possible wind add up to the drift. Once it has framed a computer flock, or been seen by one
+  to break its word, it never frames a different computer flock. That it still frames where it may
+  is only tested.
 - **Knowing the stray.** If you're loyal, you know the stray exactly when you've seen it break its
   word or it has falsely reported you, and the flock that you know is always the real stray. A loyal
   computer flock that has caught a computer stray in either way votes for it from then on.
@@ -77,8 +84,9 @@ for the ballots. A *lot* is a random draw that comes from the seed.
   question, and is refused at the others, is only tested.
 - **Votes.** A loyal computer flock's vote is worked out from the public log and your open vote, and
   nothing else, so never from whether another's report was true. It's never for a flock that the log
-  clears, and nobody votes for their own flock. No flock got more votes than the one that rests, and
-  a tie goes to the one that was named first.
+  clears, and nor is a computer stray's, unless the log clears all five others. Nobody votes for
+  their own flock. No flock got more votes than the one that rests, and a tie goes to the one that
+  was named first.
 - **The ballots that you're shown.** The table that's printed after a vote has a row for each flock,
   with the ballot that it cast. Lining up the table, and the sentence under it, are only tested.
 - **The reasons.** The log bears out the reason that's chosen for a flock's vote: a quiet rest was a
@@ -86,6 +94,9 @@ for the ballots. A *lot* is a random draw that comes from the seed.
   that's cited was there. That it's the best reason is only tested.
 - **The landing.** The lake that's chosen for a position is the nearest one. Ties and who wins are
   only tested.
+- **The margin.** A position has a margin just when it would land the palace on Lake Halcyon, and
+  then a gap misses the lake exactly when it reaches that margin, west or north. That day 7 shows
+  the margin for where the calls would end is only tested.
 
 The proofs don't say that the program never panics. That days and polls take turns, and that indexes
 and sums are in range, is checked at run time wherever the compiler hasn't proved it.
@@ -97,8 +108,8 @@ and sums are in range, is checked at run time wherever the compiler hasn't prove
   costs no turn. Cut out each `undo` and the call that it took back, and the screen is that of the
   same game without them.
 - The morning's word on whether Lake Halcyon is still in reach, against a search for a way there.
-- The calls, whom a computer lookout watches, the weighing of suspects and reports, and the stray's
-  lies and frames.
+- The calls, whom a computer lookout watches, the weighing of suspects and reports, and when the stray
+  chooses to lie or to frame, and with which pull.
 - The odds of each deal and each wind, and that there are too many fresh seeds to try them all.
 - The balance, with scripted players who always call `sse`. A loyal player wins about 65% by
   watching and voting at random, and 80% by reading the gaps and reports. A stray wins about 34% by

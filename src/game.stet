@@ -172,6 +172,7 @@ pub fn Game.report(edit self, your_report: Pull?) {
 
   @journey.record_report(claimed)
 
+  // The stray goes by the logbook, which shows just who has caught it out.
   prove every other: voting.Computer {
     if @journey.stray != :you and other != @journey.stray {
       @journey.has_caught(other, @journey.stray)
