@@ -108,8 +108,8 @@ and sums are in range, is checked at run time wherever the compiler hasn't prove
   costs no turn. Cut out each `undo` and the call that it took back, and the screen is that of the
   same game without them.
 - The morning's word on whether Lake Halcyon is still in reach, against a search for a way there.
-- The calls, whom a computer lookout watches, the weighing of suspects and reports, and when the stray
-  chooses to lie or to frame, and with which pull.
+- The calls, whom a computer lookout watches, the weighing of suspects and reports, and when the
+  stray chooses to lie or to frame, and with which pull.
 - The odds of each deal and each wind, and that there are too many fresh seeds to try them all.
 - The balance, with scripted players who always call `sse`. A loyal player wins about 65% by
   watching and voting at random, and 80% by reading the gaps and reports. A stray wins about 34% by
