@@ -1,3 +1,4 @@
+import ./fixtures { usual }
 import ./logbook { Day }
 
 // Flies every day but the last `days_left` just as it was called, with no wind.
@@ -42,6 +43,6 @@ test "computer flocks call a full pull toward home, and a resting flock calls no
 
 test "slack falls by the beats that are wasted" {
   expect slack(Logbook {}) == 2 * sky.leeway
-  expect slack(honest_flight(1, Pull { east: 1, south: 2 }, :snow, days_left: 1)) == 2 * sky.leeway
+  expect slack(honest_flight(1, usual, :snow, days_left: 1)) == 2 * sky.leeway
   expect slack(honest_flight(1, sky.hover, :snow, days_left: 5)) == 2 * sky.leeway - 6
 }

@@ -1,41 +1,31 @@
-const south = Pull { east: 0, south: 3 }
-const east = Pull { east: 3, south: 0 }
-const west = Pull { east: -3, south: 0 }
+import ./fixtures { Offset, day_with_gap, south, west }
 
-// Everybody calls south but Snow, who calls east. Canada rests.
-fn day_with_gap(gap: Vector) -> Day {
-  Day {
-    resting: :canada,
-    calls: [south, south, south, south, south, east],
-    drift: Vector { east: 3, south: 12 }.plus(gap),
-  }
-}
-
-fn cleared_for_you(gap: Vector, your_pull: Pull) -> List<Flock> {
-  Flock.all[1..].filter(flock => is_cleared_for_you([day_with_gap(gap)], [your_pull], flock))
+// Canada rests.
+fn cleared_for_you(across: Int, down: Int, your_pull: Pull) -> List<Flock> {
+  day = day_with_gap(:canada, across, down)
+  Flock.all[1..].filter(flock => is_cleared_for_you([day], [your_pull], flock))
 }
 
 test "a gap that the wind could make clears nobody" {
-  expect cleared_for_you(Vector { east: each(-1..2), south: each(-1..2) }, south) == []
+  expect cleared_for_you(each(-1..2), each(-1..2), south) == []
 }
 
 test "a lie clears the flock that was resting" {
-  expect cleared_for_you(Vector { east: -2, south: 0 }, south) == [Flock.canada]
+  expect cleared_for_you(-2, 0, south) == [Flock.canada]
 }
 
 test "a big lie clears the flocks whose calls left no room for it" {
-  expect cleared_for_you(Vector { east: -6, south: 0 }, south)
+  expect cleared_for_you(-6, 0, south)
     == [Flock.barnacle, Flock.canada, Flock.greylag, Flock.pinkfoot]
 }
 
 test "your own lie doesn't clear a resting stray, for you or for anybody" {
-  gap = Vector { east: -3, south: -3 }
-  expect cleared_for_you(gap, west) == []
-  expect not is_cleared([day_with_gap(gap)], :canada)
+  expect cleared_for_you(-3, -3, west) == []
+  expect not is_cleared([day_with_gap(:canada, -3, -3)], :canada)
 }
 
 test "the other flocks clear a suspect when your lie couldn't be the cause" {
-  days = [day_with_gap(Vector { east: -6, south: 0 })]
+  days = [day_with_gap(:canada, -6, 0)]
   expect Flock.all.filter(flock => not is_cleared(days, flock)) == [Flock.snow]
 }
 
@@ -65,8 +55,6 @@ fn could_happen(day: Day, suspect: Flock, your_pull: Pull?) -> Bool {
 
   false
 }
-
-type Offset = Int where -9 <= it <= 9
 
 test "a suspect is cleared exactly when a search finds no way for it to be the stray" (
   resting: Flock?,

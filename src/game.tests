@@ -1,26 +1,25 @@
+import ./fixtures { Turn, north, usual, west }
 import ./logbook { Day }
 import ./suspicion
-
-data Move { call: Pull, pull: Pull, watch: voting.Computer, report: Pull, vote: voting.Computer }
 
 test "the rules hold through a whole game, whatever you do" (
   seed: Int,
   role: Role,
-  moves: [Move; 7],
+  turns: [Turn; 7],
 ) {
   var game = Game.new(seed, role), east = 0, south = 0
   expect (game.journey.stray == :you) == (role == :stray)
 
   // The computer flocks that have seen another lie, or been framed by one.
   var witnesses = List<Flock>()
-  for at, move in moves {
-    game.fly(game.call(move.call), move.pull, move.watch)
+  for at, turn in turns {
+    game.fly(game.call(turn.call), turn.pull, turn.watch)
     day = game.journey.log.days[at]
     secret = game.journey.secrets[at]
     for flock in Flock.all {
       if day.resting == flock { continue }
       pull = secret.pulls[Int(flock)]
-      if flock == :you { expect pull == move.pull }
+      if flock == :you { expect pull == turn.pull }
       if flock != :you and flock != game.journey.stray { expect pull == day.calls[Int(flock)] }
       east += pull.east
       south += pull.south
@@ -28,7 +27,7 @@ test "the rules hold through a whole game, whatever you do" (
 
     expect (secret.watched is not none) == (1 <= at <= 5)
     if secret.watched is some(watched) {
-      expect watched != day.resting and (day.resting != :you or watched == move.watch)
+      expect watched != day.resting and (day.resting != :you or watched == turn.watch)
     }
 
     east += secret.wind.east
@@ -43,11 +42,11 @@ test "the rules hold through a whole game, whatever you do" (
     if game.journey.is_over() { break }
 
     if secret.watched is some(watched) {
-      game.report(move.report)
+      game.report(turn.report)
       report = game.journey.log.report_on(at) else panic("the lookout has reported")
       expect report.flock == watched
       if day.resting == :you {
-        expect report.pull == move.report
+        expect report.pull == turn.report
       } else if day.resting != game.journey.stray {
         expect report.pull == secret.pulls[Int(watched)]
       }
@@ -59,7 +58,7 @@ test "the rules hold through a whole game, whatever you do" (
       }
     }
 
-    ballots = game.vote(move.vote)
+    ballots = game.vote(turn.vote)
     for voter in witnesses { expect ballots[Int(voter)] == game.journey.stray }
     expect Flock.all.all(voter => ballots[Int(voter)] != voter)
     expect game.journey.log.resting() == logbook.elected(ballots)
@@ -90,12 +89,12 @@ test "a preview shows the calls that are then made, whatever else was previewed"
   expect game.call(call) == shown and untouched.call(call) == shown
 }
 
-fn winds_of(seed: Int, role: Role, moves: [Move; 7]) -> List<Wind> {
+fn winds_of(seed: Int, role: Role, turns: [Turn; 7]) -> List<Wind> {
   var game = Game.new(seed, role)
-  for move in moves {
-    game.fly(game.call(move.call), move.pull, move.watch)
-    if game.journey.log.reporter() is not none { game.report(move.report) }
-    if not game.is_over() { _ = game.vote(move.vote) }
+  for turn in turns {
+    game.fly(game.call(turn.call), turn.pull, turn.watch)
+    if game.journey.log.reporter() is not none { game.report(turn.report) }
+    if not game.is_over() { _ = game.vote(turn.vote) }
   }
 
   game.journey.secrets.map(secret => secret.wind)
@@ -103,10 +102,10 @@ fn winds_of(seed: Int, role: Role, moves: [Move; 7]) -> List<Wind> {
 
 test "every day's wind is the same whoever the stray is, and whatever you do" (
   seed: Int,
-  moves: [Move; 7],
-  other_moves: [Move; 7],
+  turns: [Turn; 7],
+  other_turns: [Turn; 7],
 ) {
-  expect winds_of(seed, :loyal, moves) == winds_of(seed, :stray, other_moves)
+  expect winds_of(seed, :loyal, turns) == winds_of(seed, :stray, other_turns)
 }
 
 // If one shared the dealer's stream, the first winds, calls or watches would hint at the deal.
@@ -154,10 +153,6 @@ table Style | role: Role {
   brazen    | :stray  // lies outright every day
   cunning   | :stray  // plays as a computer stray does
 }
-
-const usual = Pull { east: 1, south: 2 }
-const west = Pull { east: -3, south: 0 }
-const north = Pull { east: 0, south: -3 }
 
 fn prime_suspect(log: Logbook) -> voting.Computer {
   weights = suspicion.weigh(log)

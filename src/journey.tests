@@ -1,12 +1,9 @@
-import ./sky { Vector }
-
-const south = Pull { east: 0, south: 3 }
-const west = Pull { east: -3, south: 0 }
-const calm = Wind { east: 0, south: 0 }
+import ./fixtures { fly_to_the_end, south, usual, west }
+import ./sky { Vector, calm }
 
 test "the palace moves by the real pulls and the wind" {
   var journey = Journey.new(:snow, :westmere)
-  journey.fly([south; 6], Pull { east: 1, south: 2 }, west, Wind { east: 1, south: -1 })
+  journey.fly([south; 6], usual, west, Wind { east: 1, south: -1 })
   expect journey.log.position() == Vector { east: -1, south: 13 }
 }
 
@@ -19,25 +16,14 @@ test "a resting stray moves nothing" {
   expect journey.log.position() == Vector { east: 0, south: 33 }
 }
 
-// Every flock calls this pull on every day, and Canada rests.
-fn fly_to_the_end(pull: Pull, wanted: WrongLake) -> Journey {
-  var journey = Journey.new(:snow, wanted)
-  loop {
-    journey.fly([pull; 6], pull, pull, calm, journey.log.next_lookout().map(_ => Flock.snow))
-    if journey.is_over() { return journey }
-    if journey.log.reporter() is not none { journey.record_report(pull) }
-    journey.record_poll([Flock.canada; 6])
-  }
-}
-
 test "a side wins only on its own lake" {
-  homeward = fly_to_the_end(Pull { east: 1, south: 2 }, :westmere)
+  homeward = fly_to_the_end(usual, :snow, :westmere)
   expect homeward.has_won(:you) and not homeward.has_won(:snow)
 
-  astray = fly_to_the_end(south, :westmere)
+  astray = fly_to_the_end(south, :snow, :westmere)
   expect astray.has_won(:snow) and not astray.has_won(:you)
 
-  nowhere = fly_to_the_end(south, :northwater)
+  nowhere = fly_to_the_end(south, :snow, :northwater)
   expect not nowhere.has_won(:snow) and not nowhere.has_won(:you)
 }
 

@@ -1,14 +1,14 @@
-const one_east = Pull { east: 1, south: 2 }
+import ./fixtures { usual, west }
 
 test "a resting flock adds nothing to the total" {
-  var pulls: Pulls = [one_east; 6]
-  pulls[Int(Flock.snow)] = Pull { east: -3, south: 0 }
+  var pulls: Pulls = [usual; 6]
+  pulls[Int(Flock.snow)] = west
   expect total(pulls, none) == Vector { east: 2, south: 10 }
   expect total(pulls, :snow) == Vector { east: 5, south: 10 }
 }
 
 test "the gap is the drift less the calls" {
-  day = Day { resting: :you, calls: [one_east; 6], drift: Vector { east: 2, south: 11 } }
+  day = Day { resting: :you, calls: [usual; 6], drift: Vector { east: 2, south: 11 } }
   expect day.gap() == Vector { east: -3, south: 1 }
   expect Logbook { days: [day, day] }.position() == Vector { east: 4, south: 22 }
 }

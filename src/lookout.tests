@@ -1,14 +1,8 @@
-import ./logbook { Day }
-import ./sky { Pull, Vector }
+import ./fixtures { day_with_gap }
 
-const south = Pull { east: 0, south: 3 }
-const east = Pull { east: 3, south: 0 }
-
-// Everybody called south but Snow, who called east, and the palace drifted this far west of that.
+// Whom the lookout watches in 500 tries, after a first day with a gap this far west.
 fn picks(lookout: Flock, west: Int) -> List<Flock> {
-  calls = [south, south, south, south, south, east]
-  drift = logbook.total(calls, none).minus(Vector { east: west, south: 0 })
-  log = Logbook { days: [Day { resting: none, calls, drift }] }
+  log = Logbook { days: [day_with_gap(none, -west, 0)] }
   var lots = random.new(1)
   List.filled_by(500, _ => pick(log, lookout, edit lots))
 }

@@ -2,6 +2,7 @@
 import server/scenarios { becomes_true, run_command, start_command }
 import ./chart
 import ./evidence
+import ./fixtures { Turn }
 import ./logbook { Day, Flock }
 import ./narration
 import ./replies { Mistake }
@@ -513,8 +514,6 @@ test "the pulls and winds in the ending add up to the drifts that were shown" wi
   })
 }
 
-data Move { call: Pull, pull: Pull, watch: voting.Computer, report: Pull, vote: voting.Computer }
-
 // What to type, and all that should be printed in reply.
 data Script { input: Text = "", screen: Text = "" }
 
@@ -534,35 +533,35 @@ fn Script.answer_pull(edit self, view: View, question: Str, pull: Pull) {
   if view.log.resting() != :you { @answer(view, question, :bad_pull, pull.letters()) }
 }
 
-// Makes these moves with no session. The script is written from views, calls and ballots alone.
-fn rehearse(seed: Int, role: Role, moves: [Move; 7]) -> (Script, Journey) {
+// Plays these turns with no session. The script is written from views, calls and ballots alone.
+fn rehearse(seed: Int, role: Role, turns: [Turn; 7]) -> (Script, Journey) {
   var game = Game.new(seed, role), script = Script {}
   script.show(narration.role(game.view()))
-  for move in moves {
+  for turn in turns {
     morning = game.view()
     script.show("\n{narration.morning(morning.log)}")
-    script.answer_pull(morning, "What do you call? (Enter for sse)", move.call)
-    calls = game.call(move.call)
+    script.answer_pull(morning, "What do you call? (Enter for sse)", turn.call)
+    calls = game.call(turn.call)
     script.show(narration.calls(morning.log, calls))
-    question = "What do you really pull, in secret? (Enter for {move.call.letters()})"
-    script.answer_pull(morning, question, move.pull)
+    question = "What do you really pull, in secret? (Enter for {turn.call.letters()})"
+    script.answer_pull(morning, question, turn.pull)
     is_lookout = morning.log.resting() == :you and morning.log.days.size < 6
     if is_lookout {
-      watch = move.watch.name
+      watch = turn.watch.name
       script.answer(morning, "Whose rope do you watch? (b, c, g, p or s)", :no_such_flock, watch)
     }
 
-    game.fly(calls, move.pull, move.watch)
+    game.fly(calls, turn.pull, turn.watch)
 
     script.show(narration.evening(game.view()))
     if game.view().your_last_sighting() is some(seen) {
       script.show(narration.sighting(seen))
       report_question = "What do you report? (Enter for {seen.pull.letters()})"
-      script.answer(game.view(), report_question, :bad_pull, move.report.letters())
+      script.answer(game.view(), report_question, :bad_pull, turn.report.letters())
     }
 
     if 1 <= morning.log.days.size <= 5 {
-      game.report(move.report)
+      game.report(turn.report)
       script.show(narration.report(game.view().log))
     }
 
@@ -575,9 +574,9 @@ fn rehearse(seed: Int, role: Role, moves: [Move; 7]) -> (Script, Journey) {
       evening,
       "Who must rest tomorrow? (b, c, g, p or s)",
       :no_such_flock,
-      move.vote.name,
+      turn.vote.name,
     )
-    script.show(narration.poll(evening.log, game.vote(move.vote)))
+    script.show(narration.poll(evening.log, game.vote(turn.vote)))
   }
 
   (script, game.end())
@@ -586,10 +585,10 @@ fn rehearse(seed: Int, role: Role, moves: [Move; 7]) -> (Script, Journey) {
 test "nothing is printed before the ending but what you could know" (
   seed: Int,
   role: Role,
-  moves: [Move; 7],
+  turns: [Turn; 7],
 ) with scenarios {
   set_time_limit(120s)
-  (script, _) = rehearse(seed, role, moves)
+  (script, _) = rehearse(seed, role, turns)
   with_tool(() => {
     // Up to your role, every game opens in the same way.
     other_game = run_command("--seed 0 --role loyal").stdout
@@ -606,17 +605,17 @@ type Slips = List<Pull> where it.size <= 3
 
 // The lines for a whole game, with each day's slips first, and an `undo` that has to be refused
 // before every answer that can't take one back.
-fn with_undos(journey: Journey, moves: [Move; 7], slips: [Slips; 7]) -> Text {
+fn with_undos(journey: Journey, turns: [Turn; 7], slips: [Slips; 7]) -> Text {
   var input = ""
-  for at, move in moves {
+  for at, turn in turns {
     if journey.log.days[at].resting != :you {
       for slip in slips[at] { input.add("undo\n{slip.letters()}\nlog\noops\nundo\n") }
-      input.add("undo\n{move.call.letters()}\n{move.pull.letters()}\n")
+      input.add("undo\n{turn.call.letters()}\n{turn.pull.letters()}\n")
     } else if at < 6 {
-      input.add("undo\n{move.watch.name}\nundo\n{move.report.letters()}\n")
+      input.add("undo\n{turn.watch.name}\nundo\n{turn.report.letters()}\n")
     }
 
-    if at < 6 { input.add("undo\n{move.vote.name}\n") }
+    if at < 6 { input.add("undo\n{turn.vote.name}\n") }
   }
 
   input
@@ -642,16 +641,16 @@ fn without_undos(output: Str) -> Text {
 test "however often you type undo, the rest of the screen is that of the game without it" (
   seed: Int,
   role: Role,
-  moves: [Move; 7],
+  turns: [Turn; 7],
   slips: [Slips; 7],
 ) with scenarios {
   set_time_limit(120s)
-  (_, journey) = rehearse(seed, role, moves)
+  (_, journey) = rehearse(seed, role, turns)
   with_tool(() => {
     options = "--seed {seed} --role {role.name}"
-    plain_input = with_undos(journey, moves, [[]; 7]).replace("undo\n", "")
+    plain_input = with_undos(journey, turns, [[]; 7]).replace("undo\n", "")
     direct = run_command(options, input: plain_input).stdout
-    mended = run_command(options, input: with_undos(journey, moves, slips)).stdout
+    mended = run_command(options, input: with_undos(journey, turns, slips)).stdout
     check_outcome(from_ending(direct), journey)
     expect without_undos(mended) == direct
 
@@ -854,10 +853,10 @@ fn check_revealed(row: Str, journey: Journey, at: Int) {
 test "your side, the calls, reports, cleared flocks, ballots, log and ending on the screen are the real ones" (
   seed: Int,
   role: Role,
-  moves: [Move; 7],
+  turns: [Turn; 7],
 ) with scenarios {
   set_time_limit(120s)
-  (script, journey) = rehearse(seed, role, moves)
+  (script, journey) = rehearse(seed, role, turns)
   with_tool(() => {
     output = run_command("--seed {seed} --role {role.name}", input: script.input).stdout
     pages = output.split_text("======== Day ").list()[1..]

@@ -1,15 +1,10 @@
+import ./fixtures { day_with_gap, snow_calls_east, south, west }
 import ./logbook { Day }
 import ./sky { Lake, Pull }
 
-const south = Pull { east: 0, south: 3 }
-const east = Pull { east: 3, south: 0 }
-const west = Pull { east: -3, south: 0 }
-
-// Everybody calls south but Snow, who calls east. Canada rests.
+// Canada rests.
 fn view_of(your_pull: Pull, across: Int, down: Int) -> View {
-  called = [south, south, south, south, south, east]
-  drift = logbook.total(called, :canada).plus(Vector { east: across, south: down })
-  log = Logbook { days: [Day { resting: :canada, calls: called, drift }] }
+  log = Logbook { days: [day_with_gap(:canada, across, down)] }
   View { log, your_pulls: [your_pull], your_sightings: [none], wanted: none }
 }
 
@@ -93,7 +88,7 @@ fn margin_in(line: Str) -> (Int, Int)? {
 
 test "the palace misses Lake Halcyon exactly when the gap reaches the margin that's shown" {
   end = sky.home.plus(Vector { east: each(-13..=3), south: each(-13..=3) })
-  called = [south, south, south, south, south, east]
+  called = snow_calls_east
   day = Day { resting: :canada, calls: called, drift: sky.still }
   log = Logbook {
     days: List.filled(5, day) + [Day { ..day, drift: end.minus(logbook.total(called, :canada)) }],
@@ -146,8 +141,7 @@ test "you're told when the drifts have cleared you for everybody" {
 }
 
 test "the Doubt row takes a report into account" {
-  day = view_of(south, 0, 0).log.days[0]
-  log = Logbook { days: [day, view_of(south, -1, -1).log.days[0]] }
+  log = Logbook { days: [day_with_gap(:canada, 0, 0), day_with_gap(:canada, -1, -1)] }
   accused = Logbook {
     ..log,
     reports: [Sighting { flock: :greylag, pull: Pull { east: -1, south: 2 } }],

@@ -1,4 +1,4 @@
-const usual = Pull { east: 1, south: 2 }
+import ./fixtures { usual }
 
 expect tidy("  SSE\t") == "sse"
 expect command(each("help", "?")) == :help

@@ -1,9 +1,5 @@
-import ./sky { Lake, Pull, Wind, WrongLake }
-
-const usual = Pull { east: 1, south: 2 }
-const south = Pull { east: 0, south: 3 }
-const west = Pull { east: -3, south: 0 }
-const calm = Wind { east: 0, south: 0 }
+import ./fixtures { fly_to_the_end, south, usual, west }
+import ./sky { Lake, Pull, Wind, WrongLake, calm }
 
 // Snow lies on the first day, and you lie on the second, while Canada rests.
 fn two_days() -> Journey {
@@ -56,13 +52,7 @@ test "the stray's false report is marked in the ending, and not in the log" {
 }
 
 fn verdict_after(pull: Pull, stray: Flock, wanted: WrongLake) -> Text {
-  var journey = Journey.new(stray, wanted)
-  loop {
-    journey.fly([pull; 6], pull, pull, calm, journey.log.next_lookout().map(_ => Flock.snow))
-    if journey.is_over() { return verdict(journey) }
-    if journey.log.reporter() is not none { journey.record_report(pull) }
-    journey.record_poll([Flock.canada; 6])
-  }
+  verdict(fly_to_the_end(pull, stray, wanted))
 }
 
 expect verdict_after(usual, :snow, :westmere) == "YOU WIN. The palace is home."

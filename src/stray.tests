@@ -1,4 +1,5 @@
-const usual = Pull { east: 1, south: 2 }
+import ./fixtures { day_with_gap, snow_calls_east, usual }
+
 const calls: Pulls = [usual; 6]
 const snow = Stray { flock: :snow, wanted: :westmere, caution: 2.0 }
 
@@ -17,9 +18,7 @@ test "a reckless stray pulls as hard as it can toward its own lake" {
 }
 
 test "a timid stray keeps its word when a lie would give it away" {
-  var exposed: Pulls = [Pull { east: 0, south: 3 }; 6]
-  exposed[Int(Flock.snow)] = Pull { east: 3, south: 0 }
-  expect Stray { ..snow, caution: 100.0 }.pull(Logbook {}, exposed) == Pull { east: 3, south: 0 }
+  expect Stray { ..snow, caution: 100.0 }.pull(Logbook {}, snow_calls_east).letters() == "eee"
 }
 
 test "on the last day, even a timid stray goes for its lake" {
@@ -45,12 +44,9 @@ test "to save itself, the stray passes over a cleared flock for one that's still
 // What Snow reports of Canada's pull, in 400 tries. Snow was the only flock to call east on the
 // first day, when the palace drifted this far west of the calls.
 fn reports_after(west: Int) -> List<Pull> {
-  var first_calls: Pulls = [Pull { east: 0, south: 3 }; 6]
-  first_calls[Int(Flock.snow)] = Pull { east: 3, south: 0 }
-  drift = logbook.total(first_calls, none).minus(Vector { east: west, south: 0 })
   log = Logbook {
     days: [
-      Day { resting: none, calls: first_calls, drift },
+      day_with_gap(none, -west, 0),
       Day { resting: :snow, calls, drift: logbook.total(calls, :snow) },
     ],
   }

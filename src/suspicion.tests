@@ -1,15 +1,4 @@
-const south = Pull { east: 0, south: 3 }
-const east = Pull { east: 3, south: 0 }
-
-// Everybody calls south but Snow, who calls east.
-fn day_with_gap(resting: Flock?, across: Int, down: Int) -> Day {
-  calls = [south, south, south, south, south, east]
-  Day {
-    resting,
-    calls,
-    drift: logbook.total(calls, resting).plus(Vector { east: across, south: down }),
-  }
-}
+import ./fixtures { Offset, day_with_gap, east, south, west }
 
 fn prime_suspect(days: [Day]) -> Flock? {
   Flock.all.max_by(flock => share(weigh(Logbook { days: copy days }), flock))
@@ -28,11 +17,9 @@ test "a lie points away from the flock that rested" {
 }
 
 test "steering away openly draws suspicion" {
-  calls = [Pull { east: -3, south: 0 }, south, south, south, south, east]
+  calls = [west, south, south, south, south, east]
   expect prime_suspect([Day { resting: none, calls, drift: logbook.total(calls, none) }]) == :you
 }
-
-const west = Pull { east: -3, south: 0 }
 
 // The suspect's share after one day, on which the lookout said that Canada made this pull.
 fn share_after(day: Day, pull: Pull, suspect: Flock) -> F64 {
@@ -49,8 +36,6 @@ test "a report that the drift belies points to the lookout" {
   lookout = each(Flock.you, Flock.greylag)
   expect share_after(day_with_gap(lookout, 0, 0), west, lookout) > 0.5
 }
-
-type Offset = Int where -9 <= it <= 9
 
 test "a suspect has no weight exactly when the drift rules it out, whatever is reported" (
   resting: Flock?,

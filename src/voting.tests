@@ -1,15 +1,5 @@
-import ./logbook { Day, Sighting }
-import ./sky { Pull, Vector }
-
-const south = Pull { east: 0, south: 3 }
-const east = Pull { east: 3, south: 0 }
-
-// Everybody calls south but Snow, who calls east.
-fn day_with_gap(resting: Flock?, across: Int, down: Int) -> Day {
-  calls = [south, south, south, south, south, east]
-  gap = Vector { east: across, south: down }
-  Day { resting, calls, drift: logbook.total(calls, resting).plus(gap) }
-}
+import ./fixtures { day_with_gap, usual, west }
+import ./logbook { Sighting }
 
 fn votes(log: Logbook, your_vote: Flock) -> List<Flock> {
   computers.map(voter => loyal_vote(log, voter, your_vote))
@@ -55,8 +45,6 @@ test "wariness of you isn't passed off as evidence" {
   expect reason(log, :canada, :canada, :you) == :newcomer
 }
 
-const west = Pull { east: -3, south: 0 }
-
 // After a calm first day, the lookout says that the accused pulled west, with this gap on each
 // axis.
 fn accusation(lookout: Flock, accused: Flock, gap: Int) -> Logbook {
@@ -94,13 +82,12 @@ test "the other flocks believe a report if the drift bears it out, and say so" {
 
 test "catching you out counts heavily against you, even in a harmless lie" {
   is_your_report = each(true, false)
-  pull = Pull { east: 1, south: 2 }
   log = Logbook {
     days: [
       day_with_gap(none, 0, 0),
       day_with_gap(if is_your_report { :you } else { :greylag }, 1, -1),
     ],
-    reports: [Sighting { flock: if is_your_report { :greylag } else { :you }, pull }],
+    reports: [Sighting { flock: if is_your_report { :greylag } else { :you }, pull: usual }],
   }
 
   expect loyal_vote(log, :greylag, :canada) == :you
