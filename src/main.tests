@@ -452,13 +452,11 @@ fn fresh_seed() -> Int {
     else panic("the seed is a number")
 }
 
-test "a fresh deal isn't found by trying a million seeds" with scenarios {
-  with_tool(() => { expect fresh_seed() >= 1_000_000 })
-}
-
 test "there are too many fresh games to search" with scenarios {
   with_tool(() => {
     seeds = List.filled_by(40, _ => fresh_seed())
+    expect seeds.all(seed => seed >= 1_000_000)
+
     opening = first_calls(seeds[0])
     for bit in 0..56 {
       // Each of these bits is left to chance, and each makes for another game.

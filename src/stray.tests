@@ -61,6 +61,7 @@ test "the stray sometimes frames a flock, and more often when it's suspected alr
   expect 0 < frames_after(0) < frames_after(2) - 50 and frames_after(2) < 400
 }
 
+// The next test tries every gap, but with just one lot and no earlier day.
 test "a frame fits the drift" {
   expect reports_after(2).all(pull => pull.vector().minus(usual.vector()).beats_beyond_wind() == 0)
 }
