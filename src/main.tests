@@ -10,86 +10,82 @@ import ./sky { Pull }
 import ./view { View }
 import ./voting
 
+with scenarios
+
 fn with_tool(scene: fn()) { scenarios.run(main, autostart: false, scene) }
 
-// Enter is a pull and never a flock, and "g" is a flock and never a pull. So these lines play a
+// Returns all that a game prints. Each word of `replies` is typed as a line, where - stands for an
+// empty line and _ for a space. If they run out before the last day, the game is abandoned.
+fn play(seed: Int, role: Role?, replies: [u8]) -> Text {
+  role_option = if role is some(chosen) { " --role {chosen.name}" } else { "" }
+  var input = List<u8>(), output = ""
+  for reply in replies.words() {
+    input += concat([reply.replace("-", "").replace("_", " "), "\n"])
+  }
+
+  with_tool(() => {
+    outcome = run_command("--seed {seed}{role_option}", input)
+    expect outcome.exit_code == 0 and outcome.stderr == ""
+    output = outcome.stdout
+  })
+
+  output
+}
+
+// Enter is a pull and never a flock, and "g" is a flock and never a pull. So these replies play a
 // whole game, keeping your word, and watching and voting for Greylag, whether or not you're sent to
 // rest.
-fn whole_game() -> Text { "\n\ng\n".repeat(12) }
+const whole_game: Text = "- - g ".repeat(12)
 
 fn from_ending(output: Str) -> Str { output.cut_text("== The end ==").1 else panic("no ending") }
 
-test "a game runs for seven days, and ends with a verdict" with scenarios {
-  with_tool(() => {
-    outcome = run_command("--seed 1 --role {each("loyal", "stray")}", input: whole_game())
-    expect outcome.exit_code == 0 and outcome.stderr == ""
-    expect outcome.stdout.count("======== Day ") == 7
-      and outcome.stdout.count("must rest, with") == 6
-    expect from_ending(outcome.stdout).contains("The palace comes down on")
-  })
+test "a game runs for seven days, and ends with a verdict" {
+  output = play(1, each(Role.all), whole_game)
+  expect output.count("======== Day ") == 7 and output.count("must rest, with") == 6
+  expect from_ending(output).contains("The palace comes down on")
 }
 
-test "mistakes and commands never cost a turn" with scenarios {
-  with_tool(() => {
-    noise = concat(["south\nssss\nhelp\nmap\nlog\nme\n", [u8(255), u8('\n')]])
-    var noisy = List<u8>()
-    for line in whole_game().lines() { noisy += concat([noise, "{line}\n"]) }
-    expect from_ending(run_command("--seed 2", input: noisy).stdout)
-      == from_ending(run_command("--seed 2", input: whole_game()).stdout)
-  })
+test "mistakes and commands never cost a turn" {
+  noise = concat(["south ssss help map log me ", [u8(255)]])
+  var noisy = List<u8>()
+  for reply in whole_game.words() { noisy += concat([noise, " {reply} "]) }
+  expect from_ending(play(2, none, noisy)) == from_ending(play(2, none, whole_game))
 }
 
-test "your real pull is the one that's flown, and the ending shows it" with scenarios {
-  with_tool(() => {
-    output = run_command("--seed 3 --role stray", input: "EEE\nwww\nquit\n").stdout
-    expect output.contains("Your lie  6 west")
-    expect from_ending(output).contains("eee>WWW") and output.contains("strayed was you")
-  })
+test "your real pull is the one that's flown, and the ending shows it" {
+  output = play(3, :stray, "EEE www quit")
+  expect output.contains("Your lie  6 west")
+  expect from_ending(output).contains("eee>WWW") and output.contains("strayed was you")
 }
 
-test "the game ends politely when the input does" with scenarios {
-  with_tool(() => {
-    outcome = run_command("--seed 4", input: each("", "sse\n", "sse\nsse\n"))
-    expect outcome.exit_code == 0 and outcome.stdout.contains("The flight is abandoned.")
-  })
+test "the game ends politely when the input does" {
+  expect play(4, none, each("", "sse", "sse sse")).contains("The flight is abandoned.")
 }
 
-test "quitting at any question reveals the stray and the pulls so far" with scenarios {
-  with_tool(() => {
-    // This is README.md's example. It stops at the first vote, or the second call or pull.
-    moves = each("\n\n", "\n\ng\n", "\n\ng\n\n") + each("", "quit\n" + whole_game())
-    outcome = run_command("--seed 11 --role loyal", input: moves)
-    expect outcome.exit_code == 0
-    expect labeled(outcome.stdout, "Needs") == ["-    wwww      cleared  wwww     wwww      nnww"]
-    expect from_ending(outcome.stdout).lines().last_items(6) == [
-      "  Day  You  Barnacle  Canada  Greylag  Pinkfoot  Snow  Wind  Drift",
-      "  1    sse  sse>WWW   sss     sse      sse       eee   w     9s 2e",
-      "",
-      "The goose who strayed was Barnacle, longing for Westmere.",
-      "The flight is abandoned.",
-      "To play this deal again: --seed 11 --role loyal",
-    ]
-  })
+test "quitting at any question reveals the stray and the pulls so far" {
+  // This is README.md's example. It stops at the first vote, or the second call or pull.
+  replies = each("- -", "- - g", "- - g -") + each("", " quit {whole_game}")
+  output = play(11, :loyal, replies)
+  expect labeled(output, "Needs") == ["-    wwww      cleared  wwww     wwww      nnww"]
+  expect from_ending(output).lines().last_items(6) == [
+    "  Day  You  Barnacle  Canada  Greylag  Pinkfoot  Snow  Wind  Drift",
+    "  1    sse  sse>WWW   sss     sse      sse       eee   w     9s 2e",
+    "",
+    "The goose who strayed was Barnacle, longing for Westmere.",
+    "The flight is abandoned.",
+    "To play this deal again: --seed 11 --role loyal",
+  ]
 }
 
-// `replies` has a comma for each press of Enter.
-fn loyal_game(seed: Int, replies: Str) -> Text {
-  run_command("--seed {seed} --role loyal", input: replies.replace(",", "\n")).stdout
+test "beats to spare in the east are no use in the south" {
+  // The last day's 15 beats and the wind leave the palace 11 north, which is nearer Northwater.
+  output = play(12124, :loyal, "ssw nee s ssw nee p ssw nee g ssw nee s ssw nee s ssw nee b")
+  expect labeled(output, "Lake Halcyon is").last() == "8 east, 27 south, and out of reach."
 }
 
-test "beats to spare in the east are no use in the south" with scenarios {
-  with_tool(() => {
-    // The last day's 15 beats and the wind leave the palace 11 north, which is nearer Northwater.
-    output = loyal_game(12124, "ssw,nee,s,ssw,nee,p,ssw,nee,g,ssw,nee,s,ssw,nee,s,ssw,nee,b,")
-    expect labeled(output, "Lake Halcyon is").last() == "8 east, 27 south, and out of reach."
-  })
-}
-
-test "the morning holds out no hope of a wind that can't blow" with scenarios {
-  with_tool(() => {
-    output = loyal_game(3, "eee,nnn,s,eee,nnn,s,eee,,c,eee,nnn,g,eee,,s,eee,,g,")
-    expect labeled(output, "Lake Halcyon is").last() == "23 east, 24 south, and out of reach."
-  })
+test "the morning holds out no hope of a wind that can't blow" {
+  output = play(3, :loyal, "eee nnn s eee nnn s eee - c eee nnn g eee - s eee - g")
+  expect labeled(output, "Lake Halcyon is").last() == "23 east, 24 south, and out of reach."
 }
 
 // The last morning's figure, and the two lines under that day's calls.
@@ -99,142 +95,118 @@ fn last_outlook(output: Str) -> List<Str> {
   [lines[1], lines[at], lines[at + 1]]
 }
 
-test "the mornings promise no more than the best case, and day 7 gives the margin" with scenarios {
-  with_tool(() => {
-    output = loyal_game(772, "sss,sss,b,".repeat(7))
-    expect labeled(output, "Lake Halcyon is")[0]
-      == "42 east, 66 south, with at most 20 wingbeats to spare."
-    expect last_outlook(output) == [
-      "Lake Halcyon is 10 east, 12 south, with at most 13 wingbeats to spare.",
-      "As called, the palace ends up 4 west, 3 north of Lake Halcyon.",
-      "A gap of 7 west or 8 north would miss it.",
-    ]
+test "the mornings promise no more than the best case, and day 7 gives the margin" {
+  output = play(772, :loyal, "sss sss b ".repeat(7))
+  expect labeled(output, "Lake Halcyon is")[0]
+    == "42 east, 66 south, with at most 20 wingbeats to spare."
+  expect last_outlook(output) == [
+    "Lake Halcyon is 10 east, 12 south, with at most 13 wingbeats to spare.",
+    "As called, the palace ends up 4 west, 3 north of Lake Halcyon.",
+    "A gap of 7 west or 8 north would miss it.",
+  ]
 
-    expect labeled(output, "Gap")[6] == "7 west"
-    expect output.contains("The palace comes down on Westmere.")
-  })
+  expect labeled(output, "Gap")[6] == "7 west"
+  expect output.contains("The palace comes down on Westmere.")
 }
 
-// You're the stray, and tell this lie for three days, which gets you sent to rest for the others.
-fn caught_straying(seed: Int, lie: Str) -> Text {
-  input = "\n{lie}\nb\n".repeat(3) + "b\n\nb\n".repeat(3)
-  run_command("--seed {seed} --role stray", input).stdout
+// As the stray, you tell this lie for three days, which gets you sent to rest for the others.
+fn lying_openly(lie: Str) -> Text { "- {lie} b ".repeat(3) + "b - b ".repeat(3) }
+
+test "the stray is shown the margin too, unless the calls alone would miss" {
+  expect last_outlook(play(0, :stray, lying_openly("www"))) == [
+    "Lake Halcyon is 15 east, 16 south, with at most 4 wingbeats to spare.",
+    "As called, the palace ends up 8 west, 8 north of Lake Halcyon.",
+    "A gap of 3 west or 3 north would miss it.",
+  ]
+
+  expect last_outlook(play(5, :stray, lying_openly("nnn"))) == [
+    "Lake Halcyon is 15 east, 19 south, with at most 1 wingbeat to spare.",
+    "As called, the palace ends up 10 west, 9 north of Lake Halcyon.",
+    "A gap of 1 west or 2 north would miss it.",
+  ]
+
+  expect last_outlook(play(2, :stray, lying_openly("nnn"))) == [
+    "Lake Halcyon is 17 east, 20 south, out of reach unless the wind helps.",
+    "As called, the palace ends up 11 west, 11 north of Lake Halcyon.",
+    "That misses it.",
+  ]
 }
 
-test "the stray is shown the margin too, unless the calls alone would miss" with scenarios {
-  with_tool(() => {
-    expect last_outlook(caught_straying(0, "www")) == [
-      "Lake Halcyon is 15 east, 16 south, with at most 4 wingbeats to spare.",
-      "As called, the palace ends up 8 west, 8 north of Lake Halcyon.",
-      "A gap of 3 west or 3 north would miss it.",
-    ]
-
-    expect last_outlook(caught_straying(5, "nnn")) == [
-      "Lake Halcyon is 15 east, 19 south, with at most 1 wingbeat to spare.",
-      "As called, the palace ends up 10 west, 9 north of Lake Halcyon.",
-      "A gap of 1 west or 2 north would miss it.",
-    ]
-
-    expect last_outlook(caught_straying(2, "nnn")) == [
-      "Lake Halcyon is 17 east, 20 south, out of reach unless the wind helps.",
-      "As called, the palace ends up 11 west, 11 north of Lake Halcyon.",
-      "That misses it.",
-    ]
-  })
-}
-
-test "no flock says that a day with a lie in it went smoothly" with scenarios {
-  with_tool(() => {
-    output = loyal_game(8, "sse,sse,p,sss,eee,p,")
-    expect labeled(output, "Gap").last() == "4 east, 2 north"
-    expect not output.contains("Day 2 went smoothly")
-  })
+test "no flock says that a day with a lie in it went smoothly" {
+  output = play(8, :loyal, "sse sse p sss eee p")
+  expect labeled(output, "Gap").last() == "4 east, 2 north"
+  expect not output.contains("Day 2 went smoothly")
 }
 
 // In this game you rest on day 2, when Barnacle calls sse, and Greylag calls eee and pulls nnn.
-fn as_lookout(replies: Str) -> Text { loyal_game(1, "sse,sse,c,{replies}") }
+fn as_lookout(replies: Str) -> Text { play(1, :loyal, "sse sse c {replies}") }
 
-test "as the lookout, you see the real pull of the flock that you watch" with scenarios {
-  with_tool(() => {
-    expect labeled(as_lookout("g,"), "You saw") == ["Greylag pull nnn."]
-    expect labeled(as_lookout("b,"), "You saw") == ["Barnacle pull sse."]
-  })
+test "as the lookout, you see the real pull of the flock that you watch" {
+  expect labeled(as_lookout("g"), "You saw") == ["Greylag pull nnn."]
+  expect labeled(as_lookout("b"), "You saw") == ["Barnacle pull sse."]
 }
 
-test "the lookout reports what it likes, and that clears nobody" with scenarios {
-  with_tool(() => {
-    (replies, words) = each(
-      ("g,,", "You say Greylag pulled nnn, not eee."),
-      ("b,,", "You say Barnacle pulled sse, as called."),
-      ("b,www,", "You say Barnacle pulled www, not sse."),
-    )
+test "the lookout reports what it likes, and that clears nobody" {
+  (replies, words) = each(
+    ("g -", "You say Greylag pulled nnn, not eee."),
+    ("b -", "You say Barnacle pulled sse, as called."),
+    ("b www", "You say Barnacle pulled www, not sse."),
+  )
 
-    output = as_lookout(replies)
-    expect labeled(output, "Gap").last() == "2 west, 4 north"
-    expect output.contains(
-      "\nLookout: {words}\nCleared: nobody.\nSuspects: Barnacle, Canada, Greylag, Pinkfoot, Snow.\n"
-    )
-  })
+  output = as_lookout(replies)
+  expect labeled(output, "Gap").last() == "2 west, 4 north"
+  expect output.contains(
+    "\nLookout: {words}\nCleared: nobody.\nSuspects: Barnacle, Canada, Greylag, Pinkfoot, Snow.\n"
+  )
 }
 
-test "once you've seen a flock break its word, you know it, whatever you report" with scenarios {
-  with_tool(() => {
-    output = as_lookout("g,{each("", "eee")},log," + whole_game())
-    known = "You know that Greylag is the stray."
-    after_lists = output.split_text("\nSuspects: ").map(rest => rest.lines()[1])[1..]
-    expect after_lists.size == 7 and after_lists[0] != known
-    expect after_lists[1..].all(line => line == known)
+test "once you've seen a flock break its word, you know it, whatever you report" {
+  output = as_lookout("g {each("-", "eee")} log {whole_game}")
+  known = "You know that Greylag is the stray."
+  after_lists = output.split_text("\nSuspects: ").map(rest => rest.lines()[1])[1..]
+  expect after_lists.size == 7 and after_lists[0] != known
+  expect after_lists[1..].all(line => line == known)
 
-    expect not as_lookout("b,{each("", "www")},log,").contains("You know")
-  })
+  expect not as_lookout("b {each("-", "www")} log").contains("You know")
 }
 
-test "a lookout's mistakes get advice and the same question, and cost nothing" with scenarios {
-  with_tool(() => {
-    output = as_lookout(",me,x,log,Grey,ssss,ns,map,," + whole_game())
-    watch = "> Whose rope do you watch? (b, c, g, p or s)\n"
-    report = "> What do you report? (Enter for nnn)\n"
-    (no_such, own, bad) = (Mistake.no_such_flock, Mistake.own_rope, Mistake.bad_pull)
-    expect output.contains(
-      "{watch}{no_such.advice}\n{watch}{own.advice}\n{watch}{no_such.advice}\n{watch}  Day"
-    )
-    expect output.contains("{report}{bad.advice}\n{report}{bad.advice}\n{report}  |")
-    expect output.cut_text("\nLookout:").1
-      == as_lookout("g,," + whole_game()).cut_text("\nLookout:").1
-  })
+test "a lookout's mistakes get advice and the same question, and cost nothing" {
+  output = as_lookout("- me x log Grey ssss ns map - {whole_game}")
+  watch = "> Whose rope do you watch? (b, c, g, p or s)\n"
+  report = "> What do you report? (Enter for nnn)\n"
+  (no_such, own, bad) = (Mistake.no_such_flock, Mistake.own_rope, Mistake.bad_pull)
+  expect output.contains(
+    "{watch}{no_such.advice}\n{watch}{own.advice}\n{watch}{no_such.advice}\n{watch}  Day"
+  )
+  expect output.contains("{report}{bad.advice}\n{report}{bad.advice}\n{report}  |")
+  expect output.cut_text("\nLookout:").1 == as_lookout("g - {whole_game}").cut_text("\nLookout:").1
 }
 
-test "quitting at the watch question reveals the days before it" with scenarios {
-  with_tool(() => {
-    output = as_lookout("quit,")
-    expect output.contains("> Whose rope do you watch? (b, c, g, p or s)\n\n======== The end")
-    expect labeled(from_ending(output), "1 ").size == 1 and labeled(from_ending(output), "2 ") == []
-  })
+test "quitting at the watch question reveals the days before it" {
+  output = as_lookout("quit")
+  expect output.contains("> Whose rope do you watch? (b, c, g, p or s)\n\n======== The end")
+  expect labeled(from_ending(output), "1 ").size == 1 and labeled(from_ending(output), "2 ") == []
 }
 
-test "your false report is corrected in your log, and marked in the ending" with scenarios {
-  with_tool(() => {
-    expect labeled(as_lookout("b,www,log,"), "Day 2:") == [
-      "You say Barnacle pulled www, not sse. (You saw sse.)",
-      "You say Barnacle pulled www, not sse. (FALSE: the real pull was sse.)",
-    ]
-  })
+test "your false report is corrected in your log, and marked in the ending" {
+  expect labeled(as_lookout("b www log"), "Day 2:") == [
+    "You say Barnacle pulled www, not sse. (You saw sse.)",
+    "You say Barnacle pulled www, not sse. (FALSE: the real pull was sse.)",
+  ]
 }
 
-test "quitting at the report question reveals that day's pulls, and no report" with scenarios {
-  with_tool(() => {
-    outcome = run_command("--seed 1 --role loyal", input: "sse\nsse\nc\ng\n" + each("quit\n", ""))
-    ending = from_ending(outcome.stdout)
-    expect outcome.exit_code == 0 and not outcome.stdout.contains("You say")
-    expect labeled(ending, "1 ").size == 1 and labeled(ending, "2 ")[0].contains("eee>NNN")
-    expect not ending.contains("report")
-  })
+test "quitting at the report question reveals that day's pulls, and no report" {
+  output = as_lookout(each("g quit", "g"))
+  ending = from_ending(output)
+  expect not output.contains("You say")
+  expect labeled(ending, "1 ").size == 1 and labeled(ending, "2 ")[0].contains("eee>NNN")
+  expect not ending.contains("report")
 }
 
 // The output of the first game in which you keep your word, and a computer lookout frames you.
 fn first_framing() -> Text {
   for seed in 0..100 {
-    output = run_command("--seed {seed} --role loyal", input: whole_game()).stdout
+    output = play(seed, :loyal, whole_game)
     if labeled(from_ending(output), "Day")
         .any(line => line.contains("says you") and line.contains("FALSE")) {
       return output
@@ -244,20 +216,18 @@ fn first_framing() -> Text {
   panic("you were never framed")
 }
 
-test "if you're framed you know the stray, though nothing marks the report" with scenarios {
-  with_tool(() => {
-    output = first_framing()
-    stray = labeled(output, "The goose who strayed was")[0].cut(',').0
-    played = output.cut_text("== The end ==").0
-    report = labeled(played, "Lookout: {stray} says you pulled")
-        .first_where(rest => rest.contains("not"))
-      else panic("no frame")
-    expect report.cut(',').1 == " not sse."
+test "if you're framed you know the stray, though nothing marks the report" {
+  output = first_framing()
+  stray = labeled(output, "The goose who strayed was")[0].cut(',').0
+  played = output.cut_text("== The end ==").0
+  report = labeled(played, "Lookout: {stray} says you pulled")
+      .first_where(rest => rest.contains("not"))
+    else panic("no frame")
+  expect report.cut(',').1 == " not sse."
 
-    after = played.cut_text("Lookout: {stray} says you pulled {report}\n").1 else panic("no frame")
-    expect after.lines()[2] == "You know that {stray} is the stray."
-    expect not played.contains("FALSE")
-  })
+  after = played.cut_text("Lookout: {stray} says you pulled {report}\n").1 else panic("no frame")
+  expect after.lines()[2] == "You know that {stray} is the stray."
+  expect not played.contains("FALSE")
 }
 
 // The flock that this one voted for, at each poll.
@@ -265,74 +235,58 @@ fn votes_by(output: Str, voter: Str) -> List<Text> {
   labeled(output, voter).filter_map(row => cells(try row.strip_prefix("->"))[0])
 }
 
-test "a stray that has framed one computer flock doesn't frame another" with scenarios {
-  with_tool(() => {
-    output = loyal_game(309, ",,p,,,p,,,p,")
-    expect labeled(output, "Lookout:") == [
-      "Pinkfoot says Greylag pulled ee, not eee.",
-      "Pinkfoot says Canada pulled sse, as called.",
-    ]
+test "a stray that has framed one computer flock doesn't frame another" {
+  output = play(309, :loyal, "- - p - - p - - p")
+  expect labeled(output, "Lookout:")
+    == ["Pinkfoot says Greylag pulled ee, not eee.", "Pinkfoot says Canada pulled sse, as called."]
 
-    expect votes_by(output, "Pinkfoot")[2] == "Greylag"
-  })
+  expect votes_by(output, "Pinkfoot")[2] == "Greylag"
 }
 
-test "a stray that has called a lookout a liar doesn't frame another flock" with scenarios {
-  with_tool(() => {
-    output = loyal_game(18, ",,c,,,g,,,s,")
-    expect labeled(output, "Lookout:")
-      == ["Canada says Pinkfoot pulled www, not sse.", "Pinkfoot says Snow pulled sss, as called."]
+test "a stray that has called a lookout a liar doesn't frame another flock" {
+  output = play(18, :loyal, "- - c - - g - - s")
+  expect labeled(output, "Lookout:")
+    == ["Canada says Pinkfoot pulled www, not sse.", "Pinkfoot says Snow pulled sss, as called."]
 
-    expect votes_by(output, "Pinkfoot")[2] == "Canada"
-  })
+  expect votes_by(output, "Pinkfoot")[2] == "Canada"
 }
 
-test "the stray reports the truth when no false pull fits the drift" with scenarios {
-  with_tool(() => {
-    (seed, gap, words) = each(
-      (1127, "1 east, 1 south", "Greylag says you pulled sse, as called."),
-      (411, "1 south", "Greylag says Barnacle pulled sss, as called."),
-    )
+test "the stray reports the truth when no false pull fits the drift" {
+  (seed, gap, words) = each(
+    (1127, "1 east, 1 south", "Greylag says you pulled sse, as called."),
+    (411, "1 south", "Greylag says Barnacle pulled sss, as called."),
+  )
 
-    output = loyal_game(seed, ",,g,,,")
-    expect labeled(output, "Gap")[1] == gap
-    expect labeled(output, "Lookout:") == [words]
-    expect not output.contains("You know that")
-  })
+  output = play(seed, :loyal, "- - g - -")
+  expect labeled(output, "Gap")[1] == gap
+  expect labeled(output, "Lookout:") == [words]
+  expect not output.contains("You know that")
 }
 
-test "the stray doesn't vote for a cleared flock, even to save itself" with scenarios {
-  with_tool(() => {
-    output = loyal_game(12344, ",,p,")
-    expect labeled(output, "Cleared:") == ["Canada, Pinkfoot."]
-    expect votes_by(output, "Greylag")[0] is "Barnacle" | "Snow"
-    expect output.contains(
-      "Greylag must rest, with 2 of 6 votes. A tie goes to the first one named."
-    )
-  })
+test "the stray doesn't vote for a cleared flock, even to save itself" {
+  output = play(12344, :loyal, "- - p")
+  expect labeled(output, "Cleared:") == ["Canada, Pinkfoot."]
+  expect votes_by(output, "Greylag")[0] is "Barnacle" | "Snow"
+  expect output.contains("Greylag must rest, with 2 of 6 votes. A tie goes to the first one named.")
 }
 
-test "if you rest all week, you keep lookout on days 2 to 6 alone" with scenarios {
-  with_tool(() => {
-    // Calling www gets you sent to rest, and false reports keep you there.
-    input = "www\n\ng\n" + "g\nnnn\ng\nb\nnnn\ng\nc\nnnn\ng\np\nnnn\ng\ns\nnnn\ng\n"
-    output = run_command("--seed 1 --role stray", input: input).stdout
-    pages = output.split_text("======== Day ").list()[1..]
-    expect pages[1..].all(page => page.contains("You rest today"))
-    expect pages.map(page => page.count("> Whose rope")) == [0, 1, 1, 1, 1, 1, 0]
-    expect pages.map(page => page.count("\nLookout: You say")) == [0, 1, 1, 1, 1, 1, 0]
-  })
+test "if you rest all week, you keep lookout on days 2 to 6 alone" {
+  // Calling www gets you sent to rest, and false reports keep you there.
+  output = play(1, :stray, "www - g  g nnn g  b nnn g  c nnn g  p nnn g  s nnn g")
+  pages = output.split_text("======== Day ").list()[1..]
+  expect pages[1..].all(page => page.contains("You rest today"))
+  expect pages.map(page => page.count("> Whose rope")) == [0, 1, 1, 1, 1, 1, 0]
+  expect pages.map(page => page.count("\nLookout: You say")) == [0, 1, 1, 1, 1, 1, 0]
 }
 
-test "on day 7, which has no lookout, you just rest" with scenarios {
-  with_tool(() => {
-    expect caught_straying(0, "www").lines().filter(line => line.starts_with("You rest")) == [
+test "on day 7, which has no lookout, you just rest" {
+  expect play(0, :stray, lying_openly("www")).lines().filter(line => line.starts_with("You rest"))
+    == [
       "You rest today, and can only watch.",
       "You rest today, and can only watch.",
       "You rest today, and can only watch.",
       "You rest today.",
     ]
-  })
 }
 
 const call_question = "> What do you call? (Enter for sse)\n"
@@ -348,94 +302,75 @@ fn calls_shown(output: Str) -> List<Text> {
   labeled(output, "Calls").map(row => cells(row).join(" "))
 }
 
-test "undo takes back a call, and the others fill in around the new one" with scenarios {
-  with_tool(() => {
-    output = loyal_game(1, "ssw,undo,sse,,")
-    expect calls_shown(output) == ["ssw sss sse eee sse see", "sse sss sss eee sse see"]
-    expect output.contains("{pull_question("ssw")}Taken back.\n{call_question}")
-    expect output.count("======== Day 1") == 1 and output.contains(pull_question("sse"))
-    expect labeled(output, "Drifted") == ["4 east, 9 south"]
-  })
+test "undo takes back a call, and the others fill in around the new one" {
+  output = play(1, :loyal, "ssw undo sse -")
+  expect calls_shown(output) == ["ssw sss sse eee sse see", "sse sss sss eee sse see"]
+  expect output.contains("{pull_question("ssw")}Taken back.\n{call_question}")
+  expect output.count("======== Day 1") == 1 and output.contains(pull_question("sse"))
+  expect labeled(output, "Drifted") == ["4 east, 9 south"]
 }
 
-test "calls that were taken back leave no trace, on either side" with scenarios {
-  with_tool(() => {
-    options = "--seed 1 --role {each("loyal", "stray")}"
-    rest = "sse\n" + whole_game()
-    direct = run_command(options, input: rest).stdout
-    mended = run_command(options, input: "ssw\nundo\nnnn\n UNDO \nhover\nundo\n" + rest).stdout
-    expect direct.contains("The palace comes down on")
-    expect mended.split_text("Taken back.\n{call_question}").get(3)
-      == direct.cut_text(call_question).1
-  })
+test "calls that were taken back leave no trace, on either side" {
+  role = each(Role.all)
+  direct = play(1, role, "sse {whole_game}")
+  mended = play(1, role, "ssw undo nnn _UNDO_ hover undo sse {whole_game}")
+  expect direct.contains("The palace comes down on")
+  expect mended.split_text("Taken back.\n{call_question}").get(3)
+    == direct.cut_text(call_question).1
 }
 
-test "there's nothing to take back at a day's first question" with scenarios {
-  with_tool(() => {
-    expect loyal_game(1, "undo,").contains(refusal(call_question))
-    expect loyal_game(1, "ssw,undo,undo,").contains("Taken back.\n{refusal(call_question)}")
+test "there's nothing to take back at a day's first question" {
+  expect play(1, :loyal, "undo").contains(refusal(call_question))
+  expect play(1, :loyal, "ssw undo undo").contains("Taken back.\n{refusal(call_question)}")
 
-    // Nor does it reach yesterday's vote.
-    day_3 = loyal_game(1, "sse,sse,c,g,,g,undo,").cut_text("======== Day 3").1 else panic("no day")
-    expect day_3.contains(refusal(call_question))
-  })
+  // Nor does it reach yesterday's vote.
+  day_3 = play(1, :loyal, "sse sse c g - g undo").cut_text("======== Day 3").1 else panic("no day")
+  expect day_3.contains(refusal(call_question))
 }
 
-test "undo passes over commands and refused lines, and has to be typed in full" with scenarios {
-  with_tool(() => {
-    (again, advice) = (pull_question("ssw"), Mistake.bad_pull.advice)
-    empty_log = review.log(Game.new(1, :loyal).view())
-    expect loyal_game(1, "ssw,log,xyz,und,undo,").contains(
-      "{again}{empty_log}\n{again}{advice}\n{again}{advice}\n{again}Taken back.\n{call_question}"
-    )
-  })
+test "undo passes over commands and refused lines, and has to be typed in full" {
+  (again, advice) = (pull_question("ssw"), Mistake.bad_pull.advice)
+  empty_log = review.log(Game.new(1, :loyal).view())
+  expect play(1, :loyal, "ssw log xyz und undo").contains(
+    "{again}{empty_log}\n{again}{advice}\n{again}{advice}\n{again}Taken back.\n{call_question}"
+  )
 }
 
-test "a pull can't be taken back at the vote, nor a vote on the next day" with scenarios {
-  with_tool(() => {
-    output = loyal_game(1, "sse,sse,undo,c,undo,")
-    (day_1, some(day_2)) = output.cut_text("======== Day 2") else panic("no second day")
-    expect day_1.contains(refusal(vote_question))
-    expect day_2.contains("You rest today") and day_2.contains(refusal(watch_question))
-  })
+test "a pull can't be taken back at the vote, nor a vote on the next day" {
+  output = play(1, :loyal, "sse sse undo c undo")
+  (day_1, some(day_2)) = output.cut_text("======== Day 2") else panic("no second day")
+  expect day_1.contains(refusal(vote_question))
+  expect day_2.contains("You rest today") and day_2.contains(refusal(watch_question))
 }
 
-test "a watch can't be taken back, so a lookout never sees a second pull" with scenarios {
-  with_tool(() => {
-    output = as_lookout("b,undo,g,,undo,")
-    expect output.contains(refusal("> What do you report? (Enter for sse)\n"))
-    expect labeled(output, "You saw") == ["Barnacle pull sse."]
-    expect labeled(output, "Lookout:") == ["You say Barnacle pulled sse, as called."]
-    expect output.contains(refusal(vote_question)) and not output.contains("Taken back.")
-  })
+test "a watch can't be taken back, so a lookout never sees a second pull" {
+  output = as_lookout("b undo g - undo")
+  expect output.contains(refusal("> What do you report? (Enter for sse)\n"))
+  expect labeled(output, "You saw") == ["Barnacle pull sse."]
+  expect labeled(output, "Lookout:") == ["You say Barnacle pulled sse, as called."]
+  expect output.contains(refusal(vote_question)) and not output.contains("Taken back.")
 }
 
-test "undo works on a later day, and the log has the new call" with scenarios {
-  with_tool(() => {
-    output = loyal_game(1, "sse,sse,c,g,,g,eee,undo,sse,,log,")
-    expect calls_shown(output).last() == "sse eee sse (rests) sss sse"
-    expect labeled(output, "Drifted").last() == "6 east, 10 south"
-    expect cells(labeled(output.cut_text("== The end ==").0, "3 ")[0])[0] == "sse"
-  })
+test "undo works on a later day, and the log has the new call" {
+  output = play(1, :loyal, "sse sse c g - g eee undo sse - log")
+  expect calls_shown(output).last() == "sse eee sse (rests) sss sse"
+  expect labeled(output, "Drifted").last() == "6 east, 10 south"
+  expect cells(labeled(output.cut_text("== The end ==").0, "3 ")[0])[0] == "sse"
 }
 
-test "quitting after an undo reveals no pulls" with scenarios {
-  with_tool(() => {
-    outcome = run_command("--seed 1 --role loyal", input: "ssw\nundo\nquit\n")
-    expect outcome.exit_code == 0 and labeled(from_ending(outcome.stdout), "1 ") == []
-    expect from_ending(outcome.stdout) == from_ending(loyal_game(1, "quit,"))
-  })
+test "quitting after an undo reveals no pulls" {
+  output = play(1, :loyal, "ssw undo quit")
+  expect labeled(from_ending(output), "1 ") == []
+  expect from_ending(output) == from_ending(play(1, :loyal, "quit"))
 }
 
-test "the help lists undo, and says what it takes back" with scenarios {
-  with_tool(() => {
-    help = loyal_game(1, "help,").cut_text(call_question).1 else panic("no question")
-    expect help.contains("help, map, log, undo or quit")
-    expect help.contains("undo takes back today's call")
-  })
+test "the help lists undo, and says what it takes back" {
+  help = play(1, :loyal, "help").cut_text(call_question).1 else panic("no question")
+  expect help.contains("help, map, log, undo or quit")
+  expect help.contains("undo takes back today's call")
 }
 
-test "a question is shown before the game waits for its answer" with scenarios {
+test "a question is shown before the game waits for its answer" {
   with_tool(() => {
     process = start_command("--seed 5")
     expect becomes_true(1s, () => process.stdout().ends_with("What do you call? (Enter for sse)\n"))
@@ -452,7 +387,7 @@ fn fresh_seed() -> Int {
     else panic("the seed is a number")
 }
 
-test "there are too many fresh games to search" with scenarios {
+test "there are too many fresh games to search" {
   with_tool(() => {
     seeds = List.filled_by(40, _ => fresh_seed())
     expect seeds.all(seed => seed >= 1_000_000)
@@ -472,7 +407,7 @@ fn first_calls(seed: Int) -> List<logbook.Pulls> {
   List.filled_by(10, _ => game.call(sky.hover))
 }
 
-test "a wrong option is refused" with scenarios {
+test "a wrong option is refused" {
   with_tool(() => {
     expect run_command(each("--role swan", "--seed x", "extra")).exit_code == 2
   })
@@ -487,39 +422,35 @@ fn beats_in(cell: Str) -> (Int, Int) {
 
 fn in_words(east: Int, south: Int) -> Text { sky.Vector { east, south }.words() }
 
-test "the pulls and winds in the ending add up to the drifts that were shown" with scenarios {
-  with_tool(() => {
-    role = each("loyal", "stray")
-    output =
-      run_command("--seed {each(0..10)} --role {role}", input: "see\nnw\ng\n" + whole_game()).stdout
-    shown = output.lines().filter_map(line => line.strip_prefix("  Drifted")?.trim())
-    revealed = from_ending(output).lines().filter(line => line.size > 2 and line[2].is_digit())
-    expect shown.size == 7 and revealed.size == 7
+test "the pulls and winds in the ending add up to the drifts that were shown" {
+  output = play(each(0..10), each(Role.all), "see nw g {whole_game}")
+  shown = output.lines().filter_map(line => line.strip_prefix("  Drifted")?.trim())
+  revealed = from_ending(output).lines().filter(line => line.size > 2 and line[2].is_digit())
+  expect shown.size == 7 and revealed.size == 7
 
-    var all_east = 0, all_south = 0
-    for at, row in revealed {
-      beats = row.words().list()[1..8].map(cell => beats_in(cell))
-      east = beats.sum(pair => pair.0)
-      south = beats.sum(pair => pair.1)
-      expect shown[at] == in_words(east, south)
-      all_east += east
-      all_south += south
-    }
+  var all_east = 0, all_south = 0
+  for at, row in revealed {
+    beats = row.words().list()[1..8].map(cell => beats_in(cell))
+    east = beats.sum(pair => pair.0)
+    south = beats.sum(pair => pair.1)
+    expect shown[at] == in_words(east, south)
+    all_east += east
+    all_south += south
+  }
 
-    expect output.contains(
-      "The flight ends {in_words(all_east - 42, all_south - 66)} of Lake Halcyon"
-    )
-  })
+  expect output.contains(
+    "The flight ends {in_words(all_east - 42, all_south - 66)} of Lake Halcyon"
+  )
 }
 
 // What to type, and all that should be printed in reply.
-data Script { input: Text = "", screen: Text = "" }
+data Script { replies: Text = "", screen: Text = "" }
 
 fn Script.show(edit self, text: Str) { @screen.add("{text}\n") }
 
 // Looks at the map and the log, and makes a mistake, before it gives the real answer.
 fn Script.answer(edit self, view: View, question: Str, mistake: Mistake, reply: Str) {
-  @input.add("map\nlog\noops\n{reply}\n")
+  @replies.add("map log oops {reply} ")
   for response in [chart.draw(view.log), review.log(view), "{mistake.advice}"] {
     @show("> {question}\n{response}")
   }
@@ -584,39 +515,35 @@ test "nothing is printed before the ending but what you could know" (
   seed: Int,
   role: Role,
   turns: [Turn; 7],
-) with scenarios {
+) {
   set_time_limit(120s)
   (script, _) = rehearse(seed, role, turns)
-  with_tool(() => {
-    // Up to your role, every game opens in the same way.
-    other_game = run_command("--seed 0 --role loyal").stdout
-    opening = other_game.cut_text("You are LOYAL").0
 
-    outcome = run_command("--seed {seed} --role {role.name}", input: script.input)
-    expect outcome.exit_code == 0 and outcome.stderr == ""
-    expect outcome.stdout.cut_text("\n======== The end").0 == opening + script.screen
-  })
+  // Up to your role, every game opens in the same way.
+  opening = play(0, :loyal, "").cut_text("You are LOYAL").0
+  output = play(seed, role, script.replies)
+  expect output.cut_text("\n======== The end").0 == opening + script.screen
 }
 
 // The calls that you make on one day and then take back.
 type Slips = List<Pull> where it.size <= 3
 
-// The lines for a whole game, with each day's slips first, and an `undo` that has to be refused
+// The replies for a whole game, with each day's slips first, and an `undo` that has to be refused
 // before every answer that can't take one back.
 fn with_undos(journey: Journey, turns: [Turn; 7], slips: [Slips; 7]) -> Text {
-  var input = ""
+  var replies = ""
   for at, turn in turns {
     if journey.log.days[at].resting != :you {
-      for slip in slips[at] { input.add("undo\n{slip.letters()}\nlog\noops\nundo\n") }
-      input.add("undo\n{turn.call.letters()}\n{turn.pull.letters()}\n")
+      for slip in slips[at] { replies.add("undo {slip.letters()} log oops undo ") }
+      replies.add("undo {turn.call.letters()} {turn.pull.letters()} ")
     } else if at < 6 {
-      input.add("undo\n{turn.watch.name}\nundo\n{turn.report.letters()}\n")
+      replies.add("undo {turn.watch.name} undo {turn.report.letters()} ")
     }
 
-    if at < 6 { input.add("undo\n{turn.vote.name}\n") }
+    if at < 6 { replies.add("undo {turn.vote.name} ") }
   }
 
-  input
+  replies
 }
 
 // Cuts out each refused `undo`, and all that's printed from asking for a call to taking it back.
@@ -641,23 +568,19 @@ test "however often you type undo, the rest of the screen is that of the game wi
   role: Role,
   turns: [Turn; 7],
   slips: [Slips; 7],
-) with scenarios {
+) {
   set_time_limit(120s)
   (_, journey) = rehearse(seed, role, turns)
-  with_tool(() => {
-    options = "--seed {seed} --role {role.name}"
-    plain_input = with_undos(journey, turns, [[]; 7]).replace("undo\n", "")
-    direct = run_command(options, input: plain_input).stdout
-    mended = run_command(options, input: with_undos(journey, turns, slips)).stdout
-    check_outcome(from_ending(direct), journey)
-    expect without_undos(mended) == direct
+  direct = play(seed, role, with_undos(journey, turns, [[]; 7]).replace("undo ", ""))
+  mended = play(seed, role, with_undos(journey, turns, slips))
+  check_outcome(from_ending(direct), journey)
+  expect without_undos(mended) == direct
 
-    // A slip is taken back on its own day, and nothing else ever is.
-    for at, page in mended.split_text("======== Day ").list()[1..] {
-      expect page.count("\nTaken back.\n")
-        == if journey.log.days[at].resting == :you { 0 } else { slips[at].size }
-    }
-  })
+  // A slip is taken back on its own day, and nothing else ever is.
+  for at, page in mended.split_text("======== Day ").list()[1..] {
+    expect page.count("\nTaken back.\n")
+      == if journey.log.days[at].resting == :you { 0 } else { slips[at].size }
+  }
 }
 
 // The rest of each line that starts this way, ignoring any indent.
@@ -852,24 +775,22 @@ test "your side, the calls, reports, cleared flocks, ballots, log and ending on 
   seed: Int,
   role: Role,
   turns: [Turn; 7],
-) with scenarios {
+) {
   set_time_limit(120s)
   (script, journey) = rehearse(seed, role, turns)
-  with_tool(() => {
-    output = run_command("--seed {seed} --role {role.name}", input: script.input).stdout
-    pages = output.split_text("======== Day ").list()[1..]
-    expect pages.size == 7
-    check_side(output.cut_text("======== Day ").0, journey)
-    check_outcome(from_ending(output), journey)
-    for at, page in pages {
-      check_flight(page, journey, at)
-      check_report(page, journey, at)
-      if at < 6 {
-        check_poll(page, journey, at)
-        check_log(page, journey, at)
-      }
-
-      check_revealed(labeled(from_ending(output), "{at + 1} ")[0], journey, at)
+  output = play(seed, role, script.replies)
+  pages = output.split_text("======== Day ").list()[1..]
+  expect pages.size == 7
+  check_side(output.cut_text("======== Day ").0, journey)
+  check_outcome(from_ending(output), journey)
+  for at, page in pages {
+    check_flight(page, journey, at)
+    check_report(page, journey, at)
+    if at < 6 {
+      check_poll(page, journey, at)
+      check_log(page, journey, at)
     }
-  })
+
+    check_revealed(labeled(from_ending(output), "{at + 1} ")[0], journey, at)
+  }
 }
