@@ -6,6 +6,10 @@ import ./fixtures { Turn }
 import ./logbook { Day, Flock }
 import ./narration
 import ./replies { Mistake }
+import ./scenes/screen {
+  beats_in, before_ending, call_question, cells, day_pages, from_ending, labeled, pull_question,
+  report_question, vote_question, watch_question,
+}
 import ./sky { Pull }
 import ./view { View }
 import ./voting
@@ -36,8 +40,6 @@ fn play(seed: Int, role: Role?, replies: [u8]) -> Text {
 // whole game, keeping your word, and watching and voting for Greylag, whether or not you're sent to
 // rest.
 const whole_game: Text = "- - g ".repeat(12)
-
-fn from_ending(output: Str) -> Str { output.cut_text("== The end ==").1 else panic("no ending") }
 
 test "a game runs for seven days, and ends with a verdict" {
   output = play(1, each(Role.all), whole_game)
@@ -172,8 +174,7 @@ test "once you've seen a flock break its word, you know it, whatever you report"
 
 test "a lookout's mistakes get advice and the same question, and cost nothing" {
   output = as_lookout("- me x log Grey ssss ns map - {whole_game}")
-  watch = "> Whose rope do you watch? (b, c, g, p or s)\n"
-  report = "> What do you report? (Enter for nnn)\n"
+  (watch, report) = (watch_question, report_question("nnn"))
   (no_such, own, bad) = (Mistake.no_such_flock, Mistake.own_rope, Mistake.bad_pull)
   expect output.contains(
     "{watch}{no_such.advice}\n{watch}{own.advice}\n{watch}{no_such.advice}\n{watch}  Day"
@@ -184,7 +185,7 @@ test "a lookout's mistakes get advice and the same question, and cost nothing" {
 
 test "quitting at the watch question reveals the days before it" {
   output = as_lookout("quit")
-  expect output.contains("> Whose rope do you watch? (b, c, g, p or s)\n\n======== The end")
+  expect output.contains("{watch_question}\n======== The end")
   expect labeled(from_ending(output), "1 ").size == 1 and labeled(from_ending(output), "2 ") == []
 }
 
@@ -219,7 +220,7 @@ fn first_framing() -> Text {
 test "if you're framed you know the stray, though nothing marks the report" {
   output = first_framing()
   stray = labeled(output, "The goose who strayed was")[0].cut(',').0
-  played = output.cut_text("== The end ==").0
+  played = before_ending(output)
   report = labeled(played, "Lookout: {stray} says you pulled")
       .first_where(rest => rest.contains("not"))
     else panic("no frame")
@@ -273,9 +274,9 @@ test "the stray doesn't vote for a cleared flock, even to save itself" {
 test "if you rest all week, you keep lookout on days 2 to 6 alone" {
   // Calling www gets you sent to rest, and false reports keep you there.
   output = play(1, :stray, "www - g  g nnn g  b nnn g  c nnn g  p nnn g  s nnn g")
-  pages = output.split_text("======== Day ").list()[1..]
+  pages = day_pages(output)
   expect pages[1..].all(page => page.contains("You rest today"))
-  expect pages.map(page => page.count("> Whose rope")) == [0, 1, 1, 1, 1, 1, 0]
+  expect pages.map(page => page.count(watch_question)) == [0, 1, 1, 1, 1, 1, 0]
   expect pages.map(page => page.count("\nLookout: You say")) == [0, 1, 1, 1, 1, 1, 0]
 }
 
@@ -288,12 +289,6 @@ test "on day 7, which has no lookout, you just rest" {
       "You rest today.",
     ]
 }
-
-const call_question = "> What do you call? (Enter for sse)\n"
-const vote_question = "> Who must rest tomorrow? (b, c, g, p or s)\n"
-const watch_question = "> Whose rope do you watch? (b, c, g, p or s)\n"
-
-fn pull_question(call: Str) -> Text { "> What do you really pull, in secret? (Enter for {call})\n" }
 
 // What's on the screen when `undo` is refused at this question.
 fn refusal(question: Str) -> Text { "{question}That can't be taken back.\n{question}" }
@@ -345,7 +340,7 @@ test "a pull can't be taken back at the vote, nor a vote on the next day" {
 
 test "a watch can't be taken back, so a lookout never sees a second pull" {
   output = as_lookout("b undo g - undo")
-  expect output.contains(refusal("> What do you report? (Enter for sse)\n"))
+  expect output.contains(refusal(report_question("sse")))
   expect labeled(output, "You saw") == ["Barnacle pull sse."]
   expect labeled(output, "Lookout:") == ["You say Barnacle pulled sse, as called."]
   expect output.contains(refusal(vote_question)) and not output.contains("Taken back.")
@@ -355,7 +350,7 @@ test "undo works on a later day, and the log has the new call" {
   output = play(1, :loyal, "sse sse c g - g eee undo sse - log")
   expect calls_shown(output).last() == "sse eee sse (rests) sss sse"
   expect labeled(output, "Drifted").last() == "6 east, 10 south"
-  expect cells(labeled(output.cut_text("== The end ==").0, "3 ")[0])[0] == "sse"
+  expect cells(labeled(before_ending(output), "3 ")[0])[0] == "sse"
 }
 
 test "quitting after an undo reveals no pulls" {
@@ -373,9 +368,9 @@ test "the help lists undo, and says what it takes back" {
 test "a question is shown before the game waits for its answer" {
   with_tool(() => {
     process = start_command("--seed 5")
-    expect becomes_true(1s, () => process.stdout().ends_with("What do you call? (Enter for sse)\n"))
+    expect becomes_true(1s, () => process.stdout().ends_with(call_question))
     process.type_text("see\n")
-    expect becomes_true(1s, () => process.stdout().ends_with("in secret? (Enter for see)\n"))
+    expect becomes_true(1s, () => process.stdout().ends_with(pull_question("see")))
     process.type_text("quit\n")
     expect process.wait_for_exit(1s) == 0
   })
@@ -413,13 +408,6 @@ test "a wrong option is refused" {
   })
 }
 
-// The east and south in a cell of the ending's table, such as "sse", "sse>WWW" or "calm".
-fn beats_in(cell: Str) -> (Int, Int) {
-  real = (cell.cut('>').1 else cell).lower_ascii()
-  if real is "(rests)" | "hover" | "calm" { return (0, 0) }
-  (real.count("e") - real.count("w"), real.count("s") - real.count("n"))
-}
-
 fn in_words(east: Int, south: Int) -> Text { sky.Vector { east, south }.words() }
 
 test "the pulls and winds in the ending add up to the drifts that were shown" {
@@ -452,10 +440,10 @@ fn Script.show(edit self, text: Str) { @screen.add("{text}\n") }
 fn Script.answer(edit self, view: View, question: Str, mistake: Mistake, reply: Str) {
   @replies.add("map log oops {reply} ")
   for response in [chart.draw(view.log), review.log(view), "{mistake.advice}"] {
-    @show("> {question}\n{response}")
+    @show("{question}{response}")
   }
 
-  @show("> {question}")
+  @screen.add(question)
 }
 
 fn Script.answer_pull(edit self, view: View, question: Str, pull: Pull) {
@@ -469,15 +457,12 @@ fn rehearse(seed: Int, role: Role, turns: [Turn; 7]) -> (Script, Journey) {
   for turn in turns {
     morning = game.view()
     script.show("\n{narration.morning(morning.log)}")
-    script.answer_pull(morning, "What do you call? (Enter for sse)", turn.call)
+    script.answer_pull(morning, call_question, turn.call)
     calls = game.call(turn.call)
     script.show(narration.calls(morning.log, calls))
-    question = "What do you really pull, in secret? (Enter for {turn.call.letters()})"
-    script.answer_pull(morning, question, turn.pull)
-    is_lookout = morning.log.resting() == :you and morning.log.days.size < 6
-    if is_lookout {
-      watch = turn.watch.name
-      script.answer(morning, "Whose rope do you watch? (b, c, g, p or s)", :no_such_flock, watch)
+    script.answer_pull(morning, pull_question(turn.call.letters()), turn.pull)
+    if morning.log.resting() == :you and morning.log.days.size < 6 {
+      script.answer(morning, watch_question, :no_such_flock, turn.watch.name)
     }
 
     game.fly(calls, turn.pull, turn.watch)
@@ -485,8 +470,8 @@ fn rehearse(seed: Int, role: Role, turns: [Turn; 7]) -> (Script, Journey) {
     script.show(narration.evening(game.view()))
     if game.view().your_last_sighting() is some(seen) {
       script.show(narration.sighting(seen))
-      report_question = "What do you report? (Enter for {seen.pull.letters()})"
-      script.answer(game.view(), report_question, :bad_pull, turn.report.letters())
+      question = report_question(seen.pull.letters())
+      script.answer(game.view(), question, :bad_pull, turn.report.letters())
     }
 
     if 1 <= morning.log.days.size <= 5 {
@@ -499,12 +484,7 @@ fn rehearse(seed: Int, role: Role, turns: [Turn; 7]) -> (Script, Journey) {
 
     evening = game.view()
     script.show(narration.suspects(evening))
-    script.answer(
-      evening,
-      "Who must rest tomorrow? (b, c, g, p or s)",
-      :no_such_flock,
-      turn.vote.name,
-    )
+    script.answer(evening, vote_question, :no_such_flock, turn.vote.name)
     script.show(narration.poll(evening.log, game.vote(turn.vote)))
   }
 
@@ -522,7 +502,7 @@ test "nothing is printed before the ending but what you could know" (
   // Up to your role, every game opens in the same way.
   opening = play(0, :loyal, "").cut_text("You are LOYAL").0
   output = play(seed, role, script.replies)
-  expect output.cut_text("\n======== The end").0 == opening + script.screen
+  expect before_ending(output) == opening + script.screen
 }
 
 // The calls that you make on one day and then take back.
@@ -553,7 +533,7 @@ fn without_undos(output: Str) -> Text {
     if line == "That can't be taken back." {
       _ = kept.pop()
     } else if line == "Taken back." {
-      asked = kept.find_last_where(earlier => earlier.starts_with("> What do you call?"))
+      asked = kept.find_last_where(earlier => earlier == call_question.trim_end())
       kept.truncate(asked else panic("no call was asked for"))
     } else {
       kept.push(line)
@@ -577,18 +557,11 @@ test "however often you type undo, the rest of the screen is that of the game wi
   expect without_undos(mended) == direct
 
   // A slip is taken back on its own day, and nothing else ever is.
-  for at, page in mended.split_text("======== Day ").list()[1..] {
+  for at, page in day_pages(mended) {
     expect page.count("\nTaken back.\n")
       == if journey.log.days[at].resting == :you { 0 } else { slips[at].size }
   }
 }
-
-// The rest of each line that starts this way, ignoring any indent.
-fn labeled(text: Str, label: Str) -> List<Str> {
-  text.lines().filter_map(line => line.trim().strip_prefix(label)?.trim())
-}
-
-fn cells(row: Str) -> List<Text> { row.words().map(word => "{word}") }
 
 fn called_cells(day: Day) -> List<Text> {
   Flock.all.map(flock => if day.resting == flock {
@@ -702,7 +675,7 @@ fn check_poll(page: Str, journey: Journey, at: Int) {
   }
 
   // The lists come before the question, and again at the end of the log.
-  expect page.count("{lists}> Who must rest") == 2
+  expect page.count("{lists}{vote_question}") == 2
 
   ballots = journey.log.polls[at]
   shown = page.lines().filter(line => line.contains("->")).map(line => cells(line)[..3].join(" "))
@@ -715,7 +688,7 @@ fn check_poll(page: Str, journey: Journey, at: Int) {
 
 // The log that was asked for just before the poll on the day at this index.
 fn check_log(page: Str, journey: Journey, today: Int) {
-  log = page.cut_text("> Who must rest").1 else panic("no poll")
+  log = page.cut_text(vote_question).1 else panic("no poll")
   expect labeled(log, "vote ").map(row => cells(row))
     == journey.log.polls[..today].map(ballots => ballots.map(named => "{named.name}"))
 
@@ -779,7 +752,7 @@ test "your side, the calls, reports, cleared flocks, ballots, log and ending on 
   set_time_limit(120s)
   (script, journey) = rehearse(seed, role, turns)
   output = play(seed, role, script.replies)
-  pages = output.split_text("======== Day ").list()[1..]
+  pages = day_pages(output)
   expect pages.size == 7
   check_side(output.cut_text("======== Day ").0, journey)
   check_outcome(from_ending(output), journey)
