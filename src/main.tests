@@ -1,18 +1,12 @@
 // These tests run the real main on a simulated machine.
 import server/scenarios { becomes_true, run_command, start_command }
-import ./chart
-import ./evidence
-import ./fixtures { Turn }
 import ./logbook { Day, Flock }
-import ./narration
 import ./replies { Mistake }
 import ./scenes/screen {
   beats_in, before_ending, call_question, cells, day_pages, from_ending, labeled, pull_question,
   report_question, vote_question, watch_question,
 }
 import ./sky { Pull }
-import ./view { View }
-import ./voting
 
 with scenarios
 
@@ -20,7 +14,7 @@ fn with_tool(scene: fn()) { scenarios.run(main, autostart: false, scene) }
 
 // Returns all that a game prints. Each word of `replies` is typed as a line, where - stands for an
 // empty line and _ for a space. If they run out before the last day, the game is abandoned.
-fn play(seed: Int, role: Role?, replies: [u8]) -> Text {
+pub fn play(seed: Int, role: Role?, replies: [u8]) -> Text {
   role_option = if role is some(chosen) { " --role {chosen.name}" } else { "" }
   var input = List<u8>(), output = ""
   for reply in replies.words() {
@@ -39,7 +33,7 @@ fn play(seed: Int, role: Role?, replies: [u8]) -> Text {
 // Enter is a pull and never a flock, and "g" is a flock and never a pull. So these replies play a
 // whole game, keeping your word, and watching and voting for Greylag, whether or not you're sent to
 // rest.
-const whole_game: Text = "- - g ".repeat(12)
+pub const whole_game: Text = "- - g ".repeat(12)
 
 test "a game runs for seven days, and ends with a verdict" {
   output = play(1, each(Role.all), whole_game)
@@ -290,81 +284,6 @@ test "on day 7, which has no lookout, you just rest" {
     ]
 }
 
-// What's on the screen when `undo` is refused at this question.
-fn refusal(question: Str) -> Text { "{question}That can't be taken back.\n{question}" }
-
-fn calls_shown(output: Str) -> List<Text> {
-  labeled(output, "Calls").map(row => cells(row).join(" "))
-}
-
-test "undo takes back a call, and the others fill in around the new one" {
-  output = play(1, :loyal, "ssw undo sse -")
-  expect calls_shown(output) == ["ssw sss sse eee sse see", "sse sss sss eee sse see"]
-  expect output.contains("{pull_question("ssw")}Taken back.\n{call_question}")
-  expect output.count("======== Day 1") == 1 and output.contains(pull_question("sse"))
-  expect labeled(output, "Drifted") == ["4 east, 9 south"]
-}
-
-test "calls that were taken back leave no trace, on either side" {
-  role = each(Role.all)
-  direct = play(1, role, "sse {whole_game}")
-  mended = play(1, role, "ssw undo nnn _UNDO_ hover undo sse {whole_game}")
-  expect direct.contains("The palace comes down on")
-  expect mended.split_text("Taken back.\n{call_question}").get(3)
-    == direct.cut_text(call_question).1
-}
-
-test "there's nothing to take back at a day's first question" {
-  expect play(1, :loyal, "undo").contains(refusal(call_question))
-  expect play(1, :loyal, "ssw undo undo").contains("Taken back.\n{refusal(call_question)}")
-
-  // Nor does it reach yesterday's vote.
-  day_3 = play(1, :loyal, "sse sse c g - g undo").cut_text("======== Day 3").1 else panic("no day")
-  expect day_3.contains(refusal(call_question))
-}
-
-test "undo passes over commands and refused lines, and has to be typed in full" {
-  (again, advice) = (pull_question("ssw"), Mistake.bad_pull.advice)
-  empty_log = review.log(Game.new(1, :loyal).view())
-  expect play(1, :loyal, "ssw log xyz und undo").contains(
-    "{again}{empty_log}\n{again}{advice}\n{again}{advice}\n{again}Taken back.\n{call_question}"
-  )
-}
-
-test "a pull can't be taken back at the vote, nor a vote on the next day" {
-  output = play(1, :loyal, "sse sse undo c undo")
-  (day_1, some(day_2)) = output.cut_text("======== Day 2") else panic("no second day")
-  expect day_1.contains(refusal(vote_question))
-  expect day_2.contains("You rest today") and day_2.contains(refusal(watch_question))
-}
-
-test "a watch can't be taken back, so a lookout never sees a second pull" {
-  output = as_lookout("b undo g - undo")
-  expect output.contains(refusal(report_question("sse")))
-  expect labeled(output, "You saw") == ["Barnacle pull sse."]
-  expect labeled(output, "Lookout:") == ["You say Barnacle pulled sse, as called."]
-  expect output.contains(refusal(vote_question)) and not output.contains("Taken back.")
-}
-
-test "undo works on a later day, and the log has the new call" {
-  output = play(1, :loyal, "sse sse c g - g eee undo sse - log")
-  expect calls_shown(output).last() == "sse eee sse (rests) sss sse"
-  expect labeled(output, "Drifted").last() == "6 east, 10 south"
-  expect cells(labeled(before_ending(output), "3 ")[0])[0] == "sse"
-}
-
-test "quitting after an undo reveals no pulls" {
-  output = play(1, :loyal, "ssw undo quit")
-  expect labeled(from_ending(output), "1 ") == []
-  expect from_ending(output) == from_ending(play(1, :loyal, "quit"))
-}
-
-test "the help lists undo, and says what it takes back" {
-  help = play(1, :loyal, "help").cut_text(call_question).1 else panic("no question")
-  expect help.contains("help, map, log, undo or quit")
-  expect help.contains("undo takes back today's call")
-}
-
 test "a question is shown before the game waits for its answer" {
   with_tool(() => {
     process = start_command("--seed 5")
@@ -429,341 +348,4 @@ test "the pulls and winds in the ending add up to the drifts that were shown" {
   expect output.contains(
     "The flight ends {in_words(all_east - 42, all_south - 66)} of Lake Halcyon"
   )
-}
-
-// What to type, and all that should be printed in reply.
-data Script { replies: Text = "", screen: Text = "" }
-
-fn Script.show(edit self, text: Str) { @screen.add("{text}\n") }
-
-// Looks at the map and the log, and makes a mistake, before it gives the real answer.
-fn Script.answer(edit self, view: View, question: Str, mistake: Mistake, reply: Str) {
-  @replies.add("map log oops {reply} ")
-  for response in [chart.draw(view.log), review.log(view), "{mistake.advice}"] {
-    @show("{question}{response}")
-  }
-
-  @screen.add(question)
-}
-
-fn Script.answer_pull(edit self, view: View, question: Str, pull: Pull) {
-  if view.log.resting() != :you { @answer(view, question, :bad_pull, pull.letters()) }
-}
-
-// Plays these turns with no session. The script is written from views, calls and ballots alone.
-fn rehearse(seed: Int, role: Role, turns: [Turn; 7]) -> (Script, Journey) {
-  var game = Game.new(seed, role), script = Script {}
-  script.show(narration.role(game.view()))
-  for turn in turns {
-    morning = game.view()
-    script.show("\n{narration.morning(morning.log)}")
-    script.answer_pull(morning, call_question, turn.call)
-    calls = game.call(turn.call)
-    script.show(narration.calls(morning.log, calls))
-    script.answer_pull(morning, pull_question(turn.call.letters()), turn.pull)
-    if morning.log.resting() == :you and morning.log.days.size < 6 {
-      script.answer(morning, watch_question, :no_such_flock, turn.watch.name)
-    }
-
-    game.fly(calls, turn.pull, turn.watch)
-
-    script.show(narration.evening(game.view()))
-    if game.view().your_last_sighting() is some(seen) {
-      script.show(narration.sighting(seen))
-      question = report_question(seen.pull.letters())
-      script.answer(game.view(), question, :bad_pull, turn.report.letters())
-    }
-
-    if 1 <= morning.log.days.size <= 5 {
-      game.report(turn.report)
-      script.show(narration.report(game.view().log))
-    }
-
-    if role == :stray { script.show(narration.doubt(game.view().log)) }
-    if game.is_over() { break }
-
-    evening = game.view()
-    script.show(narration.suspects(evening))
-    script.answer(evening, vote_question, :no_such_flock, turn.vote.name)
-    script.show(narration.poll(evening.log, game.vote(turn.vote)))
-  }
-
-  (script, game.end())
-}
-
-test "nothing is printed before the ending but what you could know" (
-  seed: Int,
-  role: Role,
-  turns: [Turn; 7],
-) {
-  set_time_limit(120s)
-  (script, _) = rehearse(seed, role, turns)
-
-  // Up to your role, every game opens in the same way.
-  opening = play(0, :loyal, "").cut_text("You are LOYAL").0
-  output = play(seed, role, script.replies)
-  expect before_ending(output) == opening + script.screen
-}
-
-// The calls that you make on one day and then take back.
-type Slips = List<Pull> where it.size <= 3
-
-// The replies for a whole game, with each day's slips first, and an `undo` that has to be refused
-// before every answer that can't take one back.
-fn with_undos(journey: Journey, turns: [Turn; 7], slips: [Slips; 7]) -> Text {
-  var replies = ""
-  for at, turn in turns {
-    if journey.log.days[at].resting != :you {
-      for slip in slips[at] { replies.add("undo {slip.letters()} log oops undo ") }
-      replies.add("undo {turn.call.letters()} {turn.pull.letters()} ")
-    } else if at < 6 {
-      replies.add("undo {turn.watch.name} undo {turn.report.letters()} ")
-    }
-
-    if at < 6 { replies.add("undo {turn.vote.name} ") }
-  }
-
-  replies
-}
-
-// Cuts out each refused `undo`, and all that's printed from asking for a call to taking it back.
-fn without_undos(output: Str) -> Text {
-  var kept = List<Str>()
-  for line in output.lines() {
-    if line == "That can't be taken back." {
-      _ = kept.pop()
-    } else if line == "Taken back." {
-      asked = kept.find_last_where(earlier => earlier == call_question.trim_end())
-      kept.truncate(asked else panic("no call was asked for"))
-    } else {
-      kept.push(line)
-    }
-  }
-
-  kept.join("\n") + "\n"
-}
-
-test "however often you type undo, the rest of the screen is that of the game without it" (
-  seed: Int,
-  role: Role,
-  turns: [Turn; 7],
-  slips: [Slips; 7],
-) {
-  set_time_limit(120s)
-  (_, journey) = rehearse(seed, role, turns)
-  direct = play(seed, role, with_undos(journey, turns, [[]; 7]).replace("undo ", ""))
-  mended = play(seed, role, with_undos(journey, turns, slips))
-  check_outcome(from_ending(direct), journey)
-  expect without_undos(mended) == direct
-
-  // A slip is taken back on its own day, and nothing else ever is.
-  for at, page in day_pages(mended) {
-    expect page.count("\nTaken back.\n")
-      == if journey.log.days[at].resting == :you { 0 } else { slips[at].size }
-  }
-}
-
-fn called_cells(day: Day) -> List<Text> {
-  Flock.all.map(flock => if day.resting == flock {
-    "(rests)"
-  } else {
-    day.calls[Int(flock)].letters()
-  })
-}
-
-fn listing(flocks: [voting.Computer]) -> Text {
-  if flocks.is_empty() { "nobody." } else { flocks.map(flock => flock.title).join(", ") + "." }
-}
-
-// Whether the day at this index, or any before it, rules the suspect out.
-fn is_ruled_out(journey: Journey, last_day: Int, suspect: Flock) -> Bool {
-  for at in 0..=last_day {
-    known: Pull? = if journey.stray == :you {
-      none
-    } else {
-      journey.secrets[at].pulls[Int(Flock.you)]
-    }
-
-    if evidence.rules_out(journey.log.days[at], suspect, known) { return true }
-  }
-
-  false
-}
-
-// `page` is all that was printed on the day at this index.
-fn check_flight(page: Str, journey: Journey, at: Int) {
-  day = journey.log.days[at]
-  expect page.lines()[2] == match day.resting {
-    none => "All six flocks are on the ropes."
-    some(:you) if page.contains(watch_question) => "You rest today, and can only watch."
-    some(:you) => "You rest today."
-    some(flock) => "{flock.title} rests today."
-  }
-
-  expect cells(labeled(page, "Calls")[0]) == called_cells(day)
-
-  expect labeled(page, "Drifted")[0] == day.drift.words()
-
-  seen = if day.resting == :you { journey.secrets[at].watched } else { none }
-  expect labeled(page, "You saw")
-    == if seen is some(flock) {
-      ["{flock.title} pull {journey.secrets[at].pulls[Int(flock)].letters()}."]
-    } else {
-      []
-    }
-
-  for needs in labeled(page, "Needs") {
-    for flock in voting.computers {
-      expect (cells(needs)[Int(flock)] == "cleared") == is_ruled_out(journey, at, flock)
-    }
-  }
-}
-
-// The report about the day at this index, in the words that should be used for it.
-fn report_words(journey: Journey, at: Int) -> Text {
-  day = journey.log.days[at]
-  watched = journey.secrets[at].watched else panic("nobody was watched")
-  (said, called) = (journey.log.reports[at - 1].pull.letters(), day.calls[Int(watched)].letters())
-  "{day.resting?.title else "Nobody"} says {watched.title} pulled {said}, not {called}."
-    .replace("You says", "You say")
-    .replace("says You", "says you")
-    .replace("not {said}.", "as called.")
-}
-
-// The same, followed by `correction` and the real pull if the report was false.
-fn corrected_words(journey: Journey, at: Int, correction: Str) -> Text {
-  report = journey.log.reports[at - 1]
-  real = journey.secrets[at].pulls[Int(report.flock)]
-  report_words(journey, at)
-    + if report.pull == real { "" } else { " ({correction} {real.letters()}.)" }
-}
-
-fn check_report(page: Str, journey: Journey, at: Int) {
-  if at is 0 | 6 {
-    expect not page.contains("Lookout:") and not page.contains("Whose rope")
-  } else {
-    expect labeled(page, "Lookout:") == [report_words(journey, at)[..]]
-  }
-}
-
-// Whether, by the evening of the day at this index, you've seen the stray lie or been framed by it.
-fn have_you_caught_it(journey: Journey, last_day: Int) -> Bool {
-  for at in 1..=last_day {
-    (day, secret) = (journey.log.days[at], journey.secrets[at])
-    (stray, you) = (Int(journey.stray), Int(Flock.you))
-    if day.resting == :you and secret.watched == journey.stray {
-      if secret.pulls[stray] != day.calls[stray] { return true }
-    } else if day.resting == journey.stray and secret.watched == :you {
-      if journey.log.reports[at - 1].pull != secret.pulls[you] { return true }
-    }
-  }
-
-  false
-}
-
-fn check_poll(page: Str, journey: Journey, at: Int) {
-  cleared = listing(voting.computers.filter(flock => is_ruled_out(journey, at, flock)))
-  suspects = listing(voting.computers.filter(flock => not is_ruled_out(journey, at, flock)))
-
-  var lists = "Cleared: {cleared}\nSuspects: {suspects}\n"
-  if have_you_caught_it(journey, at) {
-    lists.add("You know that {journey.stray.title} is the stray.\n")
-  }
-
-  if journey.log.days[..at + 1].any(day => evidence.rules_out(day, :you, none)) {
-    lists.add("The drifts have cleared your flock for everybody.\n")
-  }
-
-  // The lists come before the question, and again at the end of the log.
-  expect page.count("{lists}{vote_question}") == 2
-
-  ballots = journey.log.polls[at]
-  shown = page.lines().filter(line => line.contains("->")).map(line => cells(line)[..3].join(" "))
-  expect shown == Flock.all.map(voter => "{voter.title} -> {ballots[Int(voter)].title}")
-
-  chosen = journey.log.days[at + 1].resting else panic("somebody rests after a poll")
-  votes = ballots.count(named => named == chosen)
-  expect page.contains("\n{chosen.title} must rest, with {votes} of 6 votes.")
-}
-
-// The log that was asked for just before the poll on the day at this index.
-fn check_log(page: Str, journey: Journey, today: Int) {
-  log = page.cut_text(vote_question).1 else panic("no poll")
-  expect labeled(log, "vote ").map(row => cells(row))
-    == journey.log.polls[..today].map(ballots => ballots.map(named => "{named.name}"))
-
-  for at, day in journey.log.days[..today + 1] {
-    var expected = called_cells(day)
-    pull = journey.secrets[at].pulls[Int(Flock.you)]
-    if day.resting != :you and pull != day.calls[Int(Flock.you)] {
-      expected[Int(Flock.you)].add(">{pull.letters()}")
-    }
-
-    expect cells(labeled(log, "{at + 1} ")[0]) == expected + cells(day.gap().words())
-    expect labeled(log, "Day {at + 1}:").join("")
-      == if at == 0 {
-        ""
-      } else if day.resting == :you {
-        corrected_words(journey, at, "You saw")
-      } else {
-        report_words(journey, at)
-      }
-  }
-}
-
-// `opening` is all that was printed before the first day.
-fn check_side(opening: Str, journey: Journey) {
-  expect opening.contains("You are LOYAL") == (journey.stray != :you)
-  expect opening.contains("YOU ARE THE STRAY. Bring the palace down on {journey.wanted.title},")
-    == (journey.stray == :you)
-}
-
-fn check_outcome(ending: Str, journey: Journey) {
-  who = if journey.stray == :you { "you" } else { journey.stray.title }
-  expect ending.contains("strayed was {who}, longing for {journey.wanted.title}.")
-  expect ending.contains("The palace comes down on {journey.landing().title}.")
-
-  for at in 0..7 {
-    expect labeled(ending, "Day {at + 1}:").join("")
-      == if at is 0 | 6 { "" } else { corrected_words(journey, at, "FALSE: the real pull was") }
-  }
-
-  goal: sky.Lake = if journey.stray == :you { journey.wanted } else { :halcyon }
-  expect ending.contains("YOU WIN") == (journey.landing() == goal)
-}
-
-// `row` is that day's row in the ending's table.
-fn check_revealed(row: Str, journey: Journey, at: Int) {
-  secret = journey.secrets[at]
-  for flock in Flock.all {
-    pull = if journey.log.days[at].resting == flock { sky.hover } else { secret.pulls[Int(flock)] }
-    expect beats_in(cells(row)[Int(flock)]) == (pull.east, pull.south)
-  }
-
-  expect beats_in(cells(row)[6]) == (secret.wind.east, secret.wind.south)
-}
-
-// Unlike the test above, this one doesn't trust narration or review to get it right.
-test "your side, the calls, reports, cleared flocks, ballots, log and ending on the screen are the real ones" (
-  seed: Int,
-  role: Role,
-  turns: [Turn; 7],
-) {
-  set_time_limit(120s)
-  (script, journey) = rehearse(seed, role, turns)
-  output = play(seed, role, script.replies)
-  pages = day_pages(output)
-  expect pages.size == 7
-  check_side(output.cut_text("======== Day ").0, journey)
-  check_outcome(from_ending(output), journey)
-  for at, page in pages {
-    check_flight(page, journey, at)
-    check_report(page, journey, at)
-    if at < 6 {
-      check_poll(page, journey, at)
-      check_log(page, journey, at)
-    }
-
-    check_revealed(labeled(from_ending(output), "{at + 1} ")[0], journey, at)
-  }
 }
