@@ -1,8 +1,7 @@
 // The pulls, days and flights that several modules' tests start from.
 import ./journey { Journey }
-import ./logbook { Day, Flock, Pulls }
+import ./logbook { Computer, Day, Flock, Pulls }
 import ./sky { Pull, Vector, WrongLake }
-import ./voting
 
 pub const usual = Pull { east: 1, south: 2 }
 pub const south = Pull { east: 0, south: 3 }
@@ -40,10 +39,4 @@ pub fn fly_to_the_end(pull: Pull, stray: Flock, wanted: WrongLake) -> Journey {
 }
 
 // Your answer to each question that a day can ask. No day asks all five.
-pub data Turn {
-  call: Pull,
-  pull: Pull,
-  watch: voting.Computer,
-  report: Pull,
-  vote: voting.Computer,
-}
+pub data Turn { call: Pull, pull: Pull, watch: Computer, report: Pull, vote: Computer }

@@ -3,7 +3,7 @@ import random { Rng }
 import ./course
 import ./evidence
 import ./journey { Journey }
-import ./logbook { Ballots, Flock, Logbook, Pulls, Sighting }
+import ./logbook { Ballots, Computer, Flock, Logbook, Pulls, Sighting }
 import ./lookout
 import ./sky { Lake, Pull, Wind, WrongLake }
 import ./stray { Stray }
@@ -44,7 +44,7 @@ const most_caution = 24.0
 pub fn Game.new(seed: Int, role: Role?) -> Game {
   var dealer = generator(seed, :deal)
   is_you = dealer.below(logbook.flock_count) == 0
-  computer = voting.computers[dealer.below(voting.computers.size)]
+  computer = logbook.computers[dealer.below(logbook.computers.size)]
   wanted: WrongLake = if dealer.chance(0.5) { Lake.westmere } else { Lake.northwater }
   are_you_stray = if role is some(chosen) { chosen == :stray } else { is_you }
   Game {
@@ -92,7 +92,7 @@ pub fn Game.call(edit self, your_call: Pull) -> Pulls {
 }
 
 // `your_watch` is the flock that you watch, if you're the lookout.
-pub fn Game.fly(edit self, calls: Pulls, your_pull: Pull, your_watch: voting.Computer? = none) {
+pub fn Game.fly(edit self, calls: Pulls, your_pull: Pull, your_watch: Computer? = none) {
   // It adds one day, with these calls, your pull and your watch, and changes no earlier one.
   claim @journey.log.days.last() is some(day)
     and day.calls == calls
@@ -157,7 +157,7 @@ pub fn Game.report(edit self, your_report: Pull?) {
   // Only one computer flock can break its word. So once the stray has framed one, or been seen to
   // lie by one, its story is that this flock is the stray, and it frames no other.
   claim if @journey.computer_frame() is some(frame) and frame.flock != :you {
-    every other: voting.Computer {
+    every other: Computer {
       other == frame.flock
         or other == @journey.stray
         or not @journey.has_caught(other, @journey.stray)
@@ -173,7 +173,7 @@ pub fn Game.report(edit self, your_report: Pull?) {
   @journey.record_report(claimed)
 
   // The stray goes by the logbook, which shows just who has caught it out.
-  prove every other: voting.Computer {
+  prove every other: Computer {
     if @journey.stray != :you and other != @journey.stray {
       @journey.has_caught(other, @journey.stray)
         == voting.are_at_odds(@journey.log, other, @journey.stray)
@@ -192,7 +192,7 @@ fn computer_report(log: Logbook, seen: Sighting, traitor: Stray?, lot: F64) -> P
 }
 
 // You vote first, and the others follow.
-pub fn Game.vote(edit self, your_vote: voting.Computer) -> Ballots {
+pub fn Game.vote(edit self, your_vote: Computer) -> Ballots {
   require @journey.log.reporter() is none
   claim @journey.log.polls == old @journey.log.polls + [result]
   claim result[Int(Flock.you)] == your_vote
@@ -203,7 +203,7 @@ pub fn Game.vote(edit self, your_vote: voting.Computer) -> Ballots {
   claim identical(@lots, old @lots) and identical(@weather, old @weather)
 
   // Whatever the secrets are, a loyal flock's ballot follows from the logbook and your vote.
-  claim every voter: voting.Computer {
+  claim every voter: Computer {
     voter == @journey.stray
       or result[Int(voter)] == voting.loyal_vote(old @journey.log, voter, your_vote)
   }
@@ -211,11 +211,11 @@ pub fn Game.vote(edit self, your_vote: voting.Computer) -> Ballots {
   // Nobody votes for their own flock, and a loyal flock never accuses one that it knows is
   // innocent. Nor does the stray, while it has another to suspect.
   claim every voter: Flock { result[Int(voter)] != voter }
-  claim every voter: voting.Computer {
+  claim every voter: Computer {
     voter == @journey.stray or not evidence.is_cleared(@journey.log.days, result[Int(voter)])
   }
 
-  claim every voter: voting.Computer {
+  claim every voter: Computer {
     if evidence.is_cleared(@journey.log.days, result[Int(voter)]) {
       every other: Flock {
         other == voter or evidence.is_cleared(@journey.log.days, other)
@@ -224,8 +224,8 @@ pub fn Game.vote(edit self, your_vote: voting.Computer) -> Ballots {
   }
 
   // A loyal flock that has caught a computer flock out votes for it, whoever you accuse.
-  claim every voter: voting.Computer {
-    every suspect: voting.Computer {
+  claim every voter: Computer {
+    every suspect: Computer {
       if voter != @journey.stray and (old @journey).has_caught(voter, suspect) {
         result[Int(voter)] == suspect
       }
@@ -235,8 +235,8 @@ pub fn Game.vote(edit self, your_vote: voting.Computer) -> Ballots {
   // A loyal flock always has somebody left to suspect.
   proof journey.the_stray_is_never_cleared(@journey)
 
-  prove every voter: voting.Computer {
-    every suspect: voting.Computer {
+  prove every voter: Computer {
+    every suspect: Computer {
       if voter != @journey.stray {
         @journey.has_caught(voter, suspect) == voting.are_at_odds(@journey.log, voter, suspect)
           and (not @journey.has_caught(voter, suspect) or suspect == @journey.stray)
@@ -247,7 +247,7 @@ pub fn Game.vote(edit self, your_vote: voting.Computer) -> Ballots {
   }
 
   var ballots: Ballots = [your_vote; 6]
-  for voter in voting.computers {
+  for voter in logbook.computers {
     ballots[Int(voter)] = voting.loyal_vote(@journey.log, voter, your_vote)
   }
 
@@ -261,11 +261,7 @@ pub fn Game.vote(edit self, your_vote: voting.Computer) -> Ballots {
 
 // Once the day's report is in, a loyal flock can tell from the logbook alone whether it has caught
 // another computer flock out. Only the stray is ever caught.
-proof fn the_log_shows_who_was_caught(
-  flight: Journey,
-  witness: voting.Computer,
-  suspect: voting.Computer,
-) {
+proof fn the_log_shows_who_was_caught(flight: Journey, witness: Computer, suspect: Computer) {
   require flight.log.reporter() is none
 
   claim if witness != flight.stray {
@@ -318,7 +314,7 @@ pub fn the_watch_is_secret(
   edit second: Game,
   calls: Pulls,
   your_pull: Pull,
-  watches: [voting.Computer; 2],
+  watches: [Computer; 2],
 ) -> ProofOnly<Bool> {
   claim result
 

@@ -154,9 +154,9 @@ table Style | role: Role {
   cunning   | :stray  // plays as a computer stray does
 }
 
-fn prime_suspect(log: Logbook) -> voting.Computer {
+fn prime_suspect(log: Logbook) -> Computer {
   weights = suspicion.weigh(log)
-  voting.computers.max_by(flock => weights[Int(flock)]) else panic("there are five")
+  logbook.computers.max_by(flock => weights[Int(flock)]) else panic("there are five")
 }
 
 // How often a practiced player expects each pull from a stray that made this call.
@@ -198,11 +198,11 @@ fn fit_for_you(log: Logbook, suspect: Flock) -> F64 {
 }
 
 // The flock that you watch, or vote for.
-fn target(view: View, style: Style, edit dice: Rng) -> voting.Computer {
+fn target(view: View, style: Style, edit dice: Rng) -> Computer {
   match style {
-    :careless => voting.computers[dice.below(5)]
+    :careless => logbook.computers[dice.below(5)]
     :sharp =>
-      voting.computers.max_by(flock => fit_for_you(view.log, flock)) else panic("there are five")
+      logbook.computers.max_by(flock => fit_for_you(view.log, flock)) else panic("there are five")
     :honest | :brazen | :cunning => prime_suspect(view.log)
   }
 }

@@ -11,6 +11,9 @@ pub table Flock | title: Str {
   snow          | "Snow"
 }
 
+pub type Computer = Flock where it != :you
+
+pub const computers: [Computer; 5] = [:barnacle, :canada, :greylag, :pinkfoot, :snow]
 pub const flock_count = 6
 pub const day_count = 7
 

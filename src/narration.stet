@@ -99,7 +99,7 @@ fn deduction(view: View, at: Int) -> Text {
     day.calls[Int(flock)].vector().plus(gap).letters()
   })
 
-  is_stretch = voting.computers.any(flock => {
+  is_stretch = logbook.computers.any(flock => {
     not view.is_cleared(flock) and day.calls[Int(flock)].vector().plus(gap).beats() > sky.max_beats
   })
 
@@ -171,7 +171,7 @@ fn ballot_rows(log: Logbook, ballots: Ballots) -> List<List<Text>> {
 
   your_vote = ballots[Int(Flock.you)]
   var rows: List<List<Text>> = [["You", "-> {your_vote.title}"]]
-  for voter in voting.computers {
+  for voter in logbook.computers {
     vote = ballots[Int(voter)]
     reason = voting.reason(log, voter, your_vote, vote)
     rows.push([voter.title, "-> {vote.title}", "\"{voices.remark(voter, reason)}\""])

@@ -1,6 +1,6 @@
 // Reads what the player types.
+import ./logbook { Computer }
 import ./sky { Pull }
-import ./voting { Computer }
 
 // These can be typed at every question.
 pub type Command = help | map | log | undo | quit
@@ -33,7 +33,7 @@ pub fn vote(reply: Str) -> Computer {
 
   if reply is "me" | "you" { fail Mistake.own_flock }
   if reply.is_empty() { fail Mistake.no_such_flock }
-  voting.computers.first_where(flock => flock.name.starts_with(reply))
+  logbook.computers.first_where(flock => flock.name.starts_with(reply))
     else fail Mistake.no_such_flock
 }
 

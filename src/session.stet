@@ -2,6 +2,7 @@
 import io
 import ./chart
 import ./game { Game }
+import ./logbook { Computer }
 import ./narration
 import ./replies { Mistake }
 import ./review
@@ -28,7 +29,7 @@ pub fn play(edit game: Game) {
 }
 
 fn help() -> Text {
-  tempers = voting.computers.map(flock => "  {flock.title} {voting.bias_of(flock).description}.")
+  tempers = logbook.computers.map(flock => "  {flock.title} {voting.bias_of(flock).description}.")
   "{rules.utf8_lossy()}\nThe other flocks, who are a little wary of a newcomer like you:\n{tempers.join("\n")}"
 }
 
@@ -71,7 +72,7 @@ fn fly(edit game: Game, edit input: io.Reader) {
   move = settle_move(game, edit input)
   calls = game.call(move.call)
 
-  watched: voting.Computer? = if view.log.next_lookout() == :you {
+  watched: Computer? = if view.log.next_lookout() == :you {
     ask(
       edit input,
       view,

@@ -1,7 +1,7 @@
 // How a computer flock plays the stray. It lies when the gain is worth the suspicion.
 import ./course
 import ./evidence
-import ./logbook { Ballots, Day, Flock, Logbook, Pulls, Sighting }
+import ./logbook { Ballots, Computer, Day, Flock, Logbook, Pulls, Sighting }
 import ./sky { Pull, Vector, WrongLake }
 import ./suspicion
 import ./voting
@@ -101,7 +101,7 @@ pub fn Stray.report(self, log: Logbook, seen: Sighting, lot: F64) -> Pull {
   }
 
   claim if result != seen.pull and seen.flock != :you {
-    every other: voting.Computer {
+    every other: Computer {
       other == seen.flock or not voting.are_at_odds(log, other, @flock)
     }
   }
@@ -126,7 +126,7 @@ pub fn Stray.report(self, log: Logbook, seen: Sighting, lot: F64) -> Pull {
 // Whether its story so far is that some other computer flock is the stray: one that it framed, or
 // that reported it. Only one of them can break its word, though you always can.
 fn Stray.blames_another(self, log: Logbook, flock: Flock) -> Bool {
-  flock != :you and voting.computers.any(other => {
+  flock != :you and logbook.computers.any(other => {
     other != flock and voting.day_caught(log, other, @flock) is not none
   })
 }

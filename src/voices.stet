@@ -81,6 +81,6 @@ test "no two flocks put the evidence the same way, and each names the day" {
     :accused(3),
     :doubtful_report(3),
   )
-  remarks = voting.computers.map(voter => remark(voter, reason))
+  remarks = logbook.computers.map(voter => remark(voter, reason))
   expect Set.of(remarks).size == 5 and remarks.all(words => words.contains("3"))
 }

@@ -1,13 +1,9 @@
 // How a computer flock votes, and what it says. It's given the logbook and your vote, and no
 // secrets.
 import ./evidence
-import ./logbook { Flock, Logbook }
+import ./logbook { Computer, Flock, Logbook }
 import ./sky
 import ./suspicion { Weights }
-
-pub type Computer = Flock where it != :you
-
-pub const computers: [Computer; 5] = [:barnacle, :canada, :greylag, :pinkfoot, :snow]
 
 // A bias makes a flock take some suspects more seriously than the evidence warrants.
 pub table Bias | strength: F64 | description: Str {

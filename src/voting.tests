@@ -1,5 +1,5 @@
 import ./fixtures { day_with_gap, usual, west }
-import ./logbook { Sighting }
+import ./logbook { Sighting, computers }
 
 fn votes(log: Logbook, your_vote: Flock) -> List<Flock> {
   computers.map(voter => loyal_vote(log, voter, your_vote))

@@ -5,10 +5,9 @@ import ../evidence
 import ../fixtures { Turn }
 import ../game { Role }
 import ../journey { Journey }
-import ../logbook { Day, Flock }
+import ../logbook { Computer, Day, Flock }
 import ../main { play }
 import ../sky { Pull }
-import ../voting
 import ./rehearsal { rehearse }
 import ./screen { beats_in, cells, day_pages, from_ending, labeled, vote_question, watch_question }
 
@@ -67,7 +66,7 @@ fn check_flight(page: Str, journey: Journey, at: Int) {
     }
 
   for needs in labeled(page, "Needs") {
-    for flock in voting.computers {
+    for flock in logbook.computers {
       expect (cells(needs)[Int(flock)] == "cleared") == is_ruled_out(journey, at, flock)
     }
   }
@@ -100,7 +99,7 @@ fn check_report(page: Str, journey: Journey, at: Int) {
   }
 }
 
-fn listing(flocks: [voting.Computer]) -> Text {
+fn listing(flocks: [Computer]) -> Text {
   if flocks.is_empty() { "nobody." } else { flocks.map(flock => flock.title).join(", ") + "." }
 }
 
@@ -120,8 +119,8 @@ fn have_you_caught_it(journey: Journey, last_day: Int) -> Bool {
 }
 
 fn check_poll(page: Str, journey: Journey, at: Int) {
-  cleared = listing(voting.computers.filter(flock => is_ruled_out(journey, at, flock)))
-  suspects = listing(voting.computers.filter(flock => not is_ruled_out(journey, at, flock)))
+  cleared = listing(logbook.computers.filter(flock => is_ruled_out(journey, at, flock)))
+  suspects = listing(logbook.computers.filter(flock => not is_ruled_out(journey, at, flock)))
 
   var lists = "Cleared: {cleared}\nSuspects: {suspects}\n"
   if have_you_caught_it(journey, at) {
