@@ -5,6 +5,7 @@ import ./evidence
 import ./journey { Journey }
 import ./logbook { Ballots, Computer, Flock, Logbook, Pulls, Sighting }
 import ./lookout
+import ./quarrels
 import ./sky { Lake, Pull, Wind, WrongLake }
 import ./stray { Stray }
 import ./view { View }
@@ -176,7 +177,7 @@ pub fn Game.report(edit self, your_report: Pull?) {
   prove every other: Computer {
     if @journey.stray != :you and other != @journey.stray {
       @journey.has_caught(other, @journey.stray)
-        == voting.are_at_odds(@journey.log, other, @journey.stray)
+        == quarrels.are_at_odds(@journey.log, other, @journey.stray)
     }
   } by {
     the_log_shows_who_was_caught(@journey, other, @journey.stray)
@@ -238,7 +239,7 @@ pub fn Game.vote(edit self, your_vote: Computer) -> Ballots {
   prove every voter: Computer {
     every suspect: Computer {
       if voter != @journey.stray {
-        @journey.has_caught(voter, suspect) == voting.are_at_odds(@journey.log, voter, suspect)
+        @journey.has_caught(voter, suspect) == quarrels.are_at_odds(@journey.log, voter, suspect)
           and (not @journey.has_caught(voter, suspect) or suspect == @journey.stray)
       }
     }
@@ -265,7 +266,7 @@ proof fn the_log_shows_who_was_caught(flight: Journey, witness: Computer, suspec
   require flight.log.reporter() is none
 
   claim if witness != flight.stray {
-    flight.has_caught(witness, suspect) == voting.are_at_odds(flight.log, witness, suspect)
+    flight.has_caught(witness, suspect) == quarrels.are_at_odds(flight.log, witness, suspect)
   }
 
   claim if witness != flight.stray and flight.has_caught(witness, suspect) {

@@ -156,7 +156,7 @@ pub fn Journey.record_poll(edit self, ballots: Ballots) {
 
 // Whether, on the day at this index, the witness really saw the suspect break its word, or was
 // falsely reported by it.
-spec fn Journey.caught_out(self, at: Int, witness: Flock, suspect: Flock) -> Bool {
+spec fn Journey.has_caught_on(self, at: Int, witness: Flock, suspect: Flock) -> Bool {
   day = @log.days.get(at) else return false
   secret = @secrets.get(at) else return false
   saw_lie = day.resting == witness
@@ -169,8 +169,9 @@ spec fn Journey.caught_out(self, at: Int, witness: Flock, suspect: Flock) -> Boo
   saw_lie or was_framed
 }
 
+// No flock can ask this, as it reads the secrets. They go by `quarrels.are_at_odds` instead.
 pub spec fn Journey.has_caught(self, witness: Flock, suspect: Flock) -> Bool {
-  any at in 0..@log.days.size { @caught_out(at, witness, suspect) }
+  any at in 0..@log.days.size { @has_caught_on(at, witness, suspect) }
 }
 
 // The report about the day that was just flown, if a computer flock made it and it's false.

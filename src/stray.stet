@@ -2,9 +2,9 @@
 import ./course
 import ./evidence
 import ./logbook { Ballots, Computer, Day, Flock, Logbook, Pulls, Sighting }
+import ./quarrels
 import ./sky { Pull, Vector, WrongLake }
 import ./suspicion
-import ./voting
 
 // `caution` is how many wingbeats of damage it would give up to be sure of not being sent to rest.
 pub data Stray { flock: Flock, wanted: WrongLake, caution: F64 }
@@ -102,7 +102,7 @@ pub fn Stray.report(self, log: Logbook, seen: Sighting, lot: F64) -> Pull {
 
   claim if result != seen.pull and seen.flock != :you {
     every other: Computer {
-      other == seen.flock or not voting.are_at_odds(log, other, @flock)
+      other == seen.flock or not quarrels.are_at_odds(log, other, @flock)
     }
   }
 
@@ -127,7 +127,7 @@ pub fn Stray.report(self, log: Logbook, seen: Sighting, lot: F64) -> Pull {
 // that reported it. Only one of them can break its word, though you always can.
 fn Stray.blames_another(self, log: Logbook, flock: Flock) -> Bool {
   flock != :you and logbook.computers.any(other => {
-    other != flock and voting.day_caught(log, other, @flock) is not none
+    other != flock and quarrels.first_day(log, other, @flock) is not none
   })
 }
 

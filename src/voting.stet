@@ -2,6 +2,7 @@
 // secrets.
 import ./evidence
 import ./logbook { Computer, Flock, Logbook }
+import ./quarrels { are_at_odds }
 import ./sky
 import ./suspicion { Weights }
 
@@ -38,40 +39,24 @@ fn is_biased_against(log: Logbook, voter: Computer, your_vote: Flock, suspect: F
 // How much your accusation adds to a suspect's weight, if the flocks don't suspect you at all.
 const sway = 1.5
 
-// Whether either flock has ever reported that the other broke its word.
-pub spec fn are_at_odds(log: Logbook, first: Flock, second: Flock) -> Bool {
-  any at in 0..log.days.size {
-    log.accuses(at, first, second) or log.accuses(at, second, first)
-  }
-}
-
-// The index of the first day on which the voter caught the suspect out, in a pull or a report. The
-// logbook is enough to tell, since a loyal flock reports what it saw and pulls what it called. The
-// stray goes by the same rule, and so stands by its own lies.
-pub fn day_caught(log: Logbook, voter: Computer, suspect: Flock) -> Int? {
-  claim (result is not none) == are_at_odds(log, voter, suspect)
-
-  for at in 0..log.days.size {
-    if log.accuses(at, voter, suspect) or log.accuses(at, suspect, voter) { return at }
-  }
-
-  none
-}
-
-// A computer flock that's caught out can only be the stray.
-fn known_stray(log: Logbook, voter: Computer) -> Flock? {
+// The computer flock that the voter is at odds with, if any. To a loyal voter, that can only be the
+// stray.
+fn opponent(log: Logbook, voter: Computer) -> Flock? {
   suspects(log, voter)
-    .first_where(flock => flock != :you and day_caught(log, voter, flock) is not none)
+    .first_where(flock => flock != :you and quarrels.first_day(log, voter, flock) is not none)
 }
 
 // You may lie and still be loyal. But any lie counts this much against you, with the flock that
 // caught it, on top of what everybody makes of the report.
-const caught_out = 20.0
+const distrust_of_liar = 20.0
 
 // The suspicion that all the flocks share, and what the voter knows of you at first hand.
 fn weights_for(log: Logbook, voter: Computer) -> Weights {
   var weights = suspicion.weigh(log)
-  if day_caught(log, voter, :you) is not none { weights[Int(Flock.you)] *= caught_out }
+  if quarrels.first_day(log, voter, :you) is not none {
+    weights[Int(Flock.you)] *= distrust_of_liar
+  }
+
   weights
 }
 
@@ -113,7 +98,7 @@ pub fn loyal_vote(log: Logbook, voter: Computer, your_vote: Flock) -> Flock {
     }
   }
 
-  if known_stray(log, voter) is some(stray) { return stray }
+  if opponent(log, voter) is some(flock) { return flock }
 
   weights = weights_for(log, voter)
   best = suspects(log, voter).max_by(suspect => {
@@ -191,7 +176,7 @@ pub fn reason(log: Logbook, voter: Computer, your_vote: Flock, vote: Flock) -> R
   if left.is_empty() { return :cornered }
   if left == [vote] { return :only_suspect }
 
-  if day_caught(log, voter, vote) is some(at) {
+  if quarrels.first_day(log, voter, vote) is some(at) {
     return if log.accuses(at, voter, vote) { :saw_lie(at + 1) } else { :framed(at + 1) }
   }
 
