@@ -3,11 +3,11 @@ import unicode
 import ./course
 import ./evidence
 import ./logbook { Ballots, Day, Flock, Logbook, Pulls, Sighting }
+import ./reasons
 import ./sky { Vector }
 import ./suspicion
 import ./view { View }
 import ./voices
-import ./voting
 
 // A table with left-aligned columns, set in from the margin.
 pub fn columns(rows: [List<Text>]) -> Text {
@@ -173,7 +173,7 @@ fn ballot_rows(log: Logbook, ballots: Ballots) -> List<List<Text>> {
   var rows: List<List<Text>> = [["You", "-> {your_vote.title}"]]
   for voter in logbook.computers {
     vote = ballots[Int(voter)]
-    reason = voting.reason(log, voter, your_vote, vote)
+    reason = reasons.reason(log, voter, your_vote, vote)
     rows.push([voter.title, "-> {vote.title}", "\"{voices.remark(voter, reason)}\""])
   }
 

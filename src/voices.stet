@@ -1,6 +1,6 @@
 // How each computer flock puts its reason for a vote.
 import ./logbook { Flock }
-import ./voting { Reason }
+import ./reasons { Reason }
 
 pub table remark(voter: Flock, reason: Reason) -> Text {
   _         | :cornered             => "Honk! I... it was the wind, I tell you!"

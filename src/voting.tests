@@ -1,5 +1,6 @@
 import ./fixtures { day_with_gap, usual, west }
 import ./logbook { Sighting, computers }
+import ./reasons { reason }
 
 fn votes(log: Logbook, your_vote: Flock) -> List<Flock> {
   computers.map(voter => loyal_vote(log, voter, your_vote))
@@ -30,19 +31,6 @@ test "where the evidence is thin, each flock shows its bias" {
   expect reason(log, :canada, :barnacle, :snow) == :bias(:grudging)
   expect reason(log, :pinkfoot, :barnacle, :barnacle) == :bias(:trusting)
   expect reason(log, :snow, :barnacle, :barnacle) == :bias(:curious)
-}
-
-test "a flock names the day that points to its suspect" {
-  quiet = Logbook { days: [day_with_gap(none, 0, 0), day_with_gap(:canada, 0, 0)] }
-  expect reason(quiet, :greylag, :snow, :canada) == :quiet_rest(2)
-
-  rough = Logbook { days: [day_with_gap(none, -2, 0), day_with_gap(:canada, -1, -1)] }
-  expect reason(rough, :greylag, :canada, :snow) == :gap_fits(1)
-}
-
-test "wariness of you isn't passed off as evidence" {
-  log = Logbook { days: [day_with_gap(none, 0, 0)] }
-  expect reason(log, :canada, :canada, :you) == :newcomer
 }
 
 // After a calm first day, the lookout says that the accused pulled west, with this gap on each

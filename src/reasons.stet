@@ -1,0 +1,137 @@
+// The grounds that a computer flock gives for its vote. Like the vote, they come from the logbook
+// and your vote, and no secrets.
+import ./evidence
+import ./logbook { Computer, Flock, Logbook }
+import ./quarrels
+import ./sky
+import ./suspicion
+import ./voting { Bias, bias_of, is_biased_against }
+
+// Days are counted from 1.
+pub type Reason =
+  | cornered
+  | only_suspect
+  | saw_lie(day: Int)
+  | framed(day: Int)
+  | bias(Bias)
+  | persuaded
+  | accused(day: Int)
+  | doubtful_report(day: Int)
+  | quiet_rest(day: Int)
+  | called_astray(day: Int)
+  | gap_fits(day: Int)
+  | newcomer
+  | hunch
+
+// Whether that day's report was the lookout's, and had the accused pulling other than it called.
+spec fn has_accusation(log: Logbook, number: Int, lookout: Flock, accused: Flock) -> Bool {
+  log.days.get(number - 1) is some(day)
+    and log.reports.get(number - 2) is some(report)
+    and day.resting == lookout
+    and report.flock == accused
+    and report.pull != day.calls[Int(accused)]
+}
+
+// Whether the logbook and your vote bear out what the voter says. The wind can make a gap of one
+// beat on each axis.
+spec fn is_borne_out(
+  grounds: Reason,
+  log: Logbook,
+  voter: Computer,
+  your_vote: Flock,
+  vote: Flock,
+) -> Bool {
+  match grounds {
+    :cornered => every flock: Flock { flock == voter or evidence.is_cleared(log.days, flock) }
+    :only_suspect => every flock: Flock {
+      flock == voter or flock == vote or evidence.is_cleared(log.days, flock)
+    }
+    :saw_lie(number) => has_accusation(log, number, voter, vote)
+    :framed(number) => has_accusation(log, number, vote, voter)
+    :accused(number) => any lookout: Flock { has_accusation(log, number, lookout, vote) }
+    :doubtful_report(number) => any accused: Flock { has_accusation(log, number, vote, accused) }
+    :bias(bias) => bias == bias_of(voter) and is_biased_against(log, voter, your_vote, vote)
+    :persuaded => vote == your_vote
+    :quiet_rest(number) => log.days.get(number - 1) is some(day)
+      and day.resting == vote
+      and -1 <= day.gap().east <= 1
+      and -1 <= day.gap().south <= 1
+    :called_astray(number) => log.days.get(number - 1) is some(day)
+      and day.resting != vote
+      and day.calls[Int(vote)].east + day.calls[Int(vote)].south < 3
+    :gap_fits(number) =>
+      log.days.get(number - 1) is some(day) and day.resting != vote and day.drift != day.called()
+    :newcomer => vote == :you
+    :hunch => true
+  }
+}
+
+// The grounds that a flock gives for a vote. They're worked out the same way for the stray.
+pub fn reason(log: Logbook, voter: Computer, your_vote: Flock, vote: Flock) -> Reason {
+  claim is_borne_out(result, log, voter, your_vote, vote)
+
+  left = voting.suspects(log, voter)
+  if left.is_empty() { return :cornered }
+  if left == [vote] { return :only_suspect }
+
+  if quarrels.first_day(log, voter, vote) is some(at) {
+    return if log.accuses(at, voter, vote) { :saw_lie(at + 1) } else { :framed(at + 1) }
+  }
+
+  weights = voting.weights_for(log, voter)
+  if left.any(other => weights[Int(other)] > 1.01 * weights[Int(vote)]) {
+    if is_biased_against(log, voter, your_vote, vote) { return :bias(bias_of(voter)) }
+    if vote == your_vote { return :persuaded }
+  }
+
+  if worst_day(log, vote) is some(at) {
+    if report_against(log, at, vote) is some(grounds) { return grounds }
+
+    day = log.days[at]
+    if day.resting == vote { return :quiet_rest(at + 1) }
+    return if suspicion.called_astray(day, vote) {
+      :called_astray(at + 1)
+    } else {
+      :gap_fits(at + 1)
+    }
+  }
+
+  if vote == your_vote { :persuaded } else if vote == :you { :newcomer } else { :hunch }
+}
+
+// An accusation on the day at this index casts doubt on the accused, and on the lookout too.
+fn report_against(log: Logbook, at: Int, suspect: Flock) -> Reason? {
+  lookout = try log.days[at].resting
+  if log.accuses(at, lookout, suspect) { return :accused(at + 1) }
+  if log.accuses(at, suspect, try log.report_on(at)?.flock) {
+    :doubtful_report(at + 1)
+  } else {
+    none
+  }
+}
+
+// The day that points most clearly to the suspect, if any points there more than chance would.
+fn worst_day(log: Logbook, suspect: Flock) -> Int? {
+  claim if result is some(at) { 0 <= at < log.days.size and can_be_cited(log, at, suspect) }
+
+  var worst: Int? = none, worst_share = 1.25 / F64(logbook.flock_count)
+  for at, day in log.days {
+    share = suspicion.share(suspicion.updated([1.0; 6], day, log.report_on(at)), suspect)
+    if share > worst_share and can_be_cited(log, at, suspect) {
+      worst = at
+      worst_share = share
+    }
+  }
+
+  worst
+}
+
+// Whether the day shows anything to hold against the suspect. The odds alone don't settle that: a
+// gap that looks like your lie can point to the resting flock, though the day was far from quiet.
+fn can_be_cited(log: Logbook, at: Int, suspect: Flock) -> Bool {
+  if report_against(log, at, suspect) is not none { return true }
+
+  day = log.days[at]
+  if day.resting == suspect { return day.gap().beats_beyond_wind() == 0 }
+  suspicion.called_astray(day, suspect) or day.gap() != sky.still
+}
