@@ -97,13 +97,13 @@ pub fn Game.fly(edit self, calls: Pulls, your_pull: Pull, your_watch: Computer? 
   // It adds one day, with these calls, your pull and your watch, and changes no earlier one.
   claim @journey.log.days.last() is some(day)
     and day.calls == calls
+    and day.report is none
     and @journey.log.days == old @journey.log.days + [day]
   claim @journey.secrets.last() is some(secret)
     and secret.pulls[Int(Flock.you)] == your_pull
     and (old @journey.log.next_lookout() != :you or secret.watched == your_watch)
     and @journey.secrets == old @journey.secrets + [secret]
   claim @journey.log.polls == old @journey.log.polls
-  claim @journey.log.reports == old @journey.log.reports
 
   // The secrets can't get into tomorrow's calls by way of the lots.
   claim identical(@lots, old @lots)
@@ -128,25 +128,26 @@ pub fn Game.fly(edit self, calls: Pulls, your_pull: Pull, your_watch: Computer? 
 
 // The lookout reports. `your_report` is the pull that you say you saw, if that's you.
 pub fn Game.report(edit self, your_report: Pull?) {
-  claim @journey.log.reports.last() is some(report)
-    and @journey.log.reports == old @journey.log.reports + [report]
+  claim @journey.log.days.last()?.report is some(report)
     and (old @journey.log.reporter() != :you or report.pull == your_report)
 
-  // A report changes no drift, and so clears nobody. Nor does it change a later call, watch
-  // or wind by way of the lots.
-  claim @journey.log.days == old @journey.log.days and @journey.secrets == old @journey.secrets
+  // A report changes no drift, and clears nobody, for you or for the others.
+  claim journey.adds_just_a_report(old @journey.log, @journey.log)
+  claim @journey.secrets == old @journey.secrets
   claim every flock: Flock {
     @view().is_cleared(flock) == (old self).view().is_cleared(flock)
+      and evidence.is_cleared(@journey.log.days, flock)
+        == evidence.is_cleared(old @journey.log.days, flock)
   }
 
-  claim @journey.log.polls == old @journey.log.polls
+  // Nor does it change a later call, watch or wind by way of the lots.
   claim identical(@lots, old @lots) and identical(@weather, old @weather)
   claim identical(@watch_lots, old @watch_lots)
 
   // A computer lookout goes by the logbook, the one pull that it saw and a lot. It never hears of
   // another pull, or of the wind.
   claim old @journey.log.reporter() == :you or any lot: F64 {
-    @journey.log.reports.last()?.pull
+    @journey.log.days.last()?.report?.pull
       == computer_report(old @journey.log, @journey.last_sighting(), @computer_stray(), lot)
   }
 
@@ -199,7 +200,6 @@ pub fn Game.vote(edit self, your_vote: Computer) -> Ballots {
   claim result[Int(Flock.you)] == your_vote
 
   // A vote changes no day or report, and nothing that's still to be drawn.
-  claim @journey.log.reports == old @journey.log.reports
   claim @journey.log.days == old @journey.log.days and @journey.secrets == old @journey.secrets
   claim identical(@lots, old @lots) and identical(@weather, old @weather)
 

@@ -43,7 +43,7 @@ test "the rules hold through a whole game, whatever you do" (
 
     if secret.watched is some(watched) {
       game.report(turn.report)
-      report = game.journey.log.report_on(at) else panic("the lookout has reported")
+      report = game.journey.log.days[at].report else panic("the lookout has reported")
       expect report.flock == watched
       if day.resting == :you {
         expect report.pull == turn.report
@@ -64,7 +64,7 @@ test "the rules hold through a whole game, whatever you do" (
     expect game.journey.log.resting() == logbook.elected(ballots)
   }
 
-  expect game.journey.log.reports.size == 5
+  expect game.journey.log.days.count(day => day.report is not none) == 5
 }
 
 test "the first calls and wind are the same whoever the stray is" (seed: Int, call: Pull) {
@@ -166,9 +166,9 @@ fn expectation(call: Pull, pull: Pull) -> F64 {
   if pull.waste() > 0 { 0.01 } else { 0.0001 }
 }
 
-// How often it expects this report, if the suspect is the stray and made this pull.
-fn credence(day: Day, report: Sighting?, suspect: Flock, pull: Pull) -> F64 {
-  said = report else return 1.0
+// How often it expects the day's report, if the suspect is the stray and made this pull.
+fn credence(day: Day, suspect: Flock, pull: Pull) -> F64 {
+  said = day.report else return 1.0
   is_true = said.pull == if said.flock == suspect { pull } else { day.calls[Int(said.flock)] }
   if day.resting == suspect {
     return if is_true { 0.6 } else { 0.1 }
@@ -180,16 +180,15 @@ fn credence(day: Day, report: Sighting?, suspect: Flock, pull: Pull) -> F64 {
 // Unlike the flocks, this player knows that its own word was kept, and that its reports were true.
 fn fit_for_you(log: Logbook, suspect: Flock) -> F64 {
   var fit = 1.0
-  for at, day in log.days {
-    report = log.report_on(at)
+  for day in log.days {
     rest = evidence.unexplained(day, suspect, suspect)
     call = day.calls[Int(suspect)]
     fit *= if day.resting == suspect {
-      rest.wind_chance() * credence(day, report, suspect, call)
+      rest.wind_chance() * credence(day, suspect, call)
     } else {
       sky.all_pulls.sum(pull => {
         wind = rest.minus(pull.vector())
-        expectation(call, pull) * wind.wind_chance() * credence(day, report, suspect, pull)
+        expectation(call, pull) * wind.wind_chance() * credence(day, suspect, pull)
       })
     }
   }

@@ -23,6 +23,7 @@ pub type Journey {
   claim every at, day in @log.days { explains(@secrets[at], day, @stray) }
 
   // Each day but the first and the last has a lookout, which rests and watches a working flock.
+  claim @log.days.first()?.resting is none
   claim @log.polls.size <= @log.days.size <= @log.polls.size + 1 <= logbook.day_count
   claim every at, day in @log.days {
     if 0 < at < logbook.day_count - 1 {
@@ -32,10 +33,13 @@ pub type Journey {
     }
   }
 
-  // It reports once, before that day's poll.
-  claim @log.polls.size - 1 <= @log.reports.size <= min(max(@log.days.size - 1, 0), 5)
-  claim every at, report in @log.reports {
-    could_report(report, @secrets[at + 1], @log.days[at + 1], @stray)
+  // It reports before that day's poll, and nobody else ever does.
+  claim every at, day in @log.days {
+    if day.report is some(report) {
+      could_report(report, @secrets[at], day, @stray)
+    } else {
+      @secrets[at].watched is none or at == @log.polls.size
+    }
   }
 
   // The stray and its lake are the same from start to finish.
@@ -57,6 +61,15 @@ spec fn could_report(report: Sighting, secret: Secret, day: Day, stray: Flock) -
     and (day.resting == :you
       or day.resting == stray
       or report.pull == secret.pulls[Int(report.flock)])
+}
+
+// Whether the last day has gained its report, and nothing else in the logbook has changed.
+pub spec fn adds_just_a_report(before: Logbook, after: Logbook) -> Bool {
+  before.days.last() is some(day)
+    and day.report is none
+    and after.days.last()?.report is some(report)
+    and after.days == before.days[..before.days.size - 1] + [Day { ..day, report }]
+    and after.polls == before.polls
 }
 
 // Whether the reported pull, the other working flocks' calls and a possible wind make the drift.
@@ -96,7 +109,10 @@ pub fn Journey.fly(
   require (watched is none) == (@log.next_lookout() is none)
   require watched is none or watched != @log.resting()
   claim @log.days.size == old @log.days.size + 1
-  claim @log.days.last() is some(day) and day.calls == calls and day.resting == old @log.resting()
+  claim @log.days.last() is some(day)
+    and day.calls == calls
+    and day.resting == old @log.resting()
+    and day.report is none
   claim @secrets.last() is some(secret)
     and secret.wind == wind
     and secret.watched == watched
@@ -124,8 +140,8 @@ pub fn Journey.last_sighting(self) -> Sighting {
 // the stray.
 pub fn Journey.record_report(edit self, claimed: Pull) {
   require @log.reporter() is not none
-  claim @log.reports.last() is some(report)
-    and @log.reports == old @log.reports + [report]
+  claim adds_just_a_report(old @log, @log) and @secrets == old @secrets
+  claim @log.days.last()?.report is some(report)
     and report.flock == @last_sighting().flock
     and report.pull
       == if old @log.reporter() == :you or old @log.reporter() == @stray {
@@ -134,11 +150,13 @@ pub fn Journey.record_report(edit self, claimed: Pull) {
         @last_sighting().pull
       }
 
-  claim @log.days == old @log.days and @log.polls == old @log.polls and @secrets == old @secrets
-
   seen = @last_sighting()
   may_lie = @log.reporter() == :you or @log.reporter() == @stray
-  @log.reports.push(if may_lie { Sighting { ..seen, pull: claimed } } else { seen })
+  @log.days[@log.days.size - 1].report = if may_lie {
+    Sighting { ..seen, pull: claimed }
+  } else {
+    seen
+  }
 }
 
 pub fn Journey.record_poll(edit self, ballots: Ballots) {
@@ -163,7 +181,7 @@ spec fn Journey.has_caught_on(self, at: Int, witness: Flock, suspect: Flock) -> 
     and secret.watched == suspect
     and secret.pulls[Int(suspect)] != day.calls[Int(suspect)]
   was_framed = day.resting == suspect
-    and @log.reports.get(at - 1) is some(report)
+    and day.report is some(report)
     and report.flock == witness
     and report.pull != secret.pulls[Int(witness)]
   saw_lie or was_framed
@@ -178,7 +196,7 @@ pub spec fn Journey.has_caught(self, witness: Flock, suspect: Flock) -> Bool {
 pub spec fn Journey.computer_frame(self) -> Sighting? {
   day = try @log.days.last()
   secret = try @secrets.last()
-  report = try @log.report_on(@log.days.size - 1)
+  report = try day.report
   is_false = report.pull != secret.pulls[Int(report.flock)]
   if day.resting != :you and is_false { report } else { none }
 }

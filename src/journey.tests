@@ -49,8 +49,8 @@ test "only you or the stray can make a false report" {
 
   journey.record_report(west)
   pull = if resting == :greylag { south } else { west }
-  expect journey.log.report_on(1) == Sighting { flock: :canada, pull }
-  expect journey.log.report_on(0) is none and journey.log.reporter() is none
+  expect journey.log.days[1].report == Sighting { flock: :canada, pull }
+  expect journey.log.days[0].report is none and journey.log.reporter() is none
 }
 
 test "you know that a lookout is the stray if it misreports you, whatever you called" {

@@ -21,15 +21,15 @@ pub const day_count = 7
 pub type Pulls = [Pull; flock_count]
 pub type Ballots = [Flock; flock_count]
 
-// Nobody rests on the first day.
-pub data Day { resting: Flock?, calls: Pulls, drift: Vector }
-
 // One working flock's pull, as a lookout saw it, or says that it did.
 pub data Sighting { flock: Flock, pull: Pull }
 
-// A poll follows each day but the last, and chooses who rests on the next. From the second day on,
-// the resting flock's report comes before it.
-pub data Logbook { days: List<Day> = [], polls: List<Ballots> = [], reports: List<Sighting> = [] }
+// Nobody rests on the first day. On days 2 to 6, the resting flock adds its report once the drift
+// is known. A report may be false.
+pub data Day { resting: Flock?, calls: Pulls, drift: Vector, report: Sighting? = none }
+
+// A poll follows each day but the last, and chooses who rests on the next.
+pub data Logbook { days: List<Day> = [], polls: List<Ballots> = [] }
 
 pub fn workers(resting: Flock?) -> List<Flock> { Flock.all.filter(flock => resting != flock) }
 
@@ -51,6 +51,12 @@ pub fn Day.gap(self) -> Vector { @drift.minus(@called()) }
 // Whether the sighting has its flock breaking its word.
 pub fn Day.belies_call(self, sighting: Sighting) -> Bool {
   sighting.pull != @calls[Int(sighting.flock)]
+}
+
+// Whether the lookout said that the accused had broken its word.
+pub fn Day.accuses(self, lookout: Flock, accused: Flock) -> Bool {
+  report = @report else return false
+  @resting == lookout and report.flock == accused and @belies_call(report)
 }
 
 pub fn votes_for(ballots: Ballots, flock: Flock) -> Int { ballots.count(named => named == flock) }
@@ -80,19 +86,10 @@ pub fn Logbook.next_lookout(self) -> Flock? {
   if @days_left() > 1 { @resting() } else { none }
 }
 
-// The report about the day at this index. It may be false.
-pub fn Logbook.report_on(self, at: Int) -> Sighting? { @reports.get(at - 1) }
-
-// Whether the lookout of the day at this index said that the accused had broken its word.
-pub fn Logbook.accuses(self, at: Int, lookout: Flock, accused: Flock) -> Bool {
-  report = @report_on(at) else return false
-  @days[at].resting == lookout and report.flock == accused and @days[at].belies_call(report)
-}
-
 // The lookout of the day that was just flown, if it has yet to report.
 pub fn Logbook.reporter(self) -> Flock? {
-  if @days_left() == 0 or @reports.size >= @days.size - 1 { return none }
-  @days[@days.size - 1].resting
+  day = try @days.last()
+  if @days_left() > 0 and day.report is none { day.resting } else { none }
 }
 
 pub fn Logbook.position(self) -> Vector {

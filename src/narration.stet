@@ -140,8 +140,8 @@ pub fn testimony(day: Day, report: Sighting) -> Text {
 
 // The report that was just made.
 pub fn report(log: Logbook) -> Text {
-  at = log.days.size - 1
-  "Lookout: {testimony(log.days[at], log.report_on(at) else panic("there's no report yet"))}"
+  day = log.days[log.days.size - 1]
+  "Lookout: {testimony(day, day.report else panic("there's no report yet"))}"
 }
 
 fn names(flocks: [Flock]) -> Text {

@@ -142,10 +142,8 @@ test "you're told when the drifts have cleared you for everybody" {
 
 test "the Doubt row takes a report into account" {
   log = Logbook { days: [day_with_gap(:canada, 0, 0), day_with_gap(:canada, -1, -1)] }
-  accused = Logbook {
-    ..log,
-    reports: [Sighting { flock: :greylag, pull: Pull { east: -1, south: 2 } }],
-  }
+  var accused = log
+  accused.days[1].report = Sighting { flock: :greylag, pull: Pull { east: -1, south: 2 } }
 
   doubts = [log, accused].map(each_log => {
     doubt(each_log).lines()[1].words().list()[4].trim_suffix("%").to_int()

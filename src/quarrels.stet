@@ -8,18 +8,12 @@ import ./logbook { Flock, Logbook }
 // computer flock exactly when it has caught that one out, as `the_log_shows_who_was_caught` proves.
 // The stray goes by the same rule, and so stands by its own lies.
 pub spec fn are_at_odds(log: Logbook, first: Flock, second: Flock) -> Bool {
-  any at in 0..log.days.size {
-    log.accuses(at, first, second) or log.accuses(at, second, first)
-  }
+  any day in log.days { day.accuses(first, second) or day.accuses(second, first) }
 }
 
 // The index of the first day on which either flock accused the other.
 pub fn first_day(log: Logbook, first: Flock, second: Flock) -> Int? {
   claim (result is not none) == are_at_odds(log, first, second)
 
-  for at in 0..log.days.size {
-    if log.accuses(at, first, second) or log.accuses(at, second, first) { return at }
-  }
-
-  none
+  log.days.find_where(day => day.accuses(first, second) or day.accuses(second, first))
 }

@@ -26,7 +26,7 @@ pub type Reason =
 // Whether that day's report was the lookout's, and had the accused pulling other than it called.
 spec fn has_accusation(log: Logbook, number: Int, lookout: Flock, accused: Flock) -> Bool {
   log.days.get(number - 1) is some(day)
-    and log.reports.get(number - 2) is some(report)
+    and day.report is some(report)
     and day.resting == lookout
     and report.flock == accused
     and report.pull != day.calls[Int(accused)]
@@ -75,7 +75,7 @@ pub fn reason(log: Logbook, voter: Computer, your_vote: Flock, vote: Flock) -> R
   if left == [vote] { return :only_suspect }
 
   if quarrels.first_day(log, voter, vote) is some(at) {
-    return if log.accuses(at, voter, vote) { :saw_lie(at + 1) } else { :framed(at + 1) }
+    return if log.days[at].accuses(voter, vote) { :saw_lie(at + 1) } else { :framed(at + 1) }
   }
 
   weights = voting.weights_for(log, voter)
@@ -101,13 +101,9 @@ pub fn reason(log: Logbook, voter: Computer, your_vote: Flock, vote: Flock) -> R
 
 // An accusation on the day at this index casts doubt on the accused, and on the lookout too.
 fn report_against(log: Logbook, at: Int, suspect: Flock) -> Reason? {
-  lookout = try log.days[at].resting
-  if log.accuses(at, lookout, suspect) { return :accused(at + 1) }
-  if log.accuses(at, suspect, try log.report_on(at)?.flock) {
-    :doubtful_report(at + 1)
-  } else {
-    none
-  }
+  day = log.days[at]
+  if day.accuses(try day.resting, suspect) { return :accused(at + 1) }
+  if day.accuses(suspect, try day.report?.flock) { :doubtful_report(at + 1) } else { none }
 }
 
 // The day that points most clearly to the suspect, if any points there more than chance would.
@@ -116,7 +112,7 @@ fn worst_day(log: Logbook, suspect: Flock) -> Int? {
 
   var worst: Int? = none, worst_share = 1.25 / F64(logbook.flock_count)
   for at, day in log.days {
-    share = suspicion.share(suspicion.updated([1.0; 6], day, log.report_on(at)), suspect)
+    share = suspicion.share(suspicion.updated([1.0; 6], day), suspect)
     if share > worst_share and can_be_cited(log, at, suspect) {
       worst = at
       worst_share = share

@@ -32,7 +32,7 @@ pub fn log(view: View) -> Text {
 fn report_lines(logged: Logbook, known: [Sighting?], correction: Str) -> List<Text> {
   var lines = List<Text>()
   for at, day in logged.days {
-    report = logged.report_on(at) else continue
+    report = day.report else continue
     var line = "  Day {at + 1}: {narration.testimony(day, report)}"
     if known[at] is some(seen) and seen != report {
       line.add(" ({correction} {seen.pull.letters()}.)")
@@ -85,7 +85,7 @@ pub fn ending(journey: Journey) -> Text {
     lines.push("Every pull, with a lie shown as call>PULL:\n{true_log(journey)}\n")
   }
 
-  if not journey.log.reports.is_empty() {
+  if journey.log.days.any(day => day.report is not none) {
     sightings = journey.secrets.map(secret => secret.sighting())
     reports = report_lines(journey.log, sightings, "FALSE: the real pull was")
     lines.push("Every report:\n{reports.join("\n")}\n")

@@ -120,7 +120,11 @@ pub fn Stray.report(self, log: Logbook, seen: Sighting, lot: F64) -> Pull {
     pull != seen.pull and evidence.allows(day, Sighting { ..seen, pull })
   })
 
-  lies.max_by(pull => suspicion.fit(day, Sighting { ..seen, pull }, seen.flock)) else seen.pull
+  best = lies.max_by(pull => {
+    suspicion.fit(Day { ..day, report: Sighting { ..seen, pull } }, seen.flock)
+  })
+
+  best else seen.pull
 }
 
 // Whether its story so far is that some other computer flock is the stray: one that it framed, or

@@ -98,8 +98,8 @@ test "the stray doesn't frame a flock that the drifts have cleared" { expect fra
 fn framed_after(accusations: [(Flock, Flock)]) -> List<Flock> {
   var log = Logbook { days: [Day { resting: none, calls, drift: logbook.total(calls, none) }] }
   for (lookout, accused) in accusations {
-    log.days.push(Day { resting: lookout, calls, drift: logbook.total(calls, lookout) })
-    log.reports.push(Sighting { flock: accused, pull: Pull { east: 0, south: 2 } })
+    report = Sighting { flock: accused, pull: Pull { east: 0, south: 2 } }
+    log.days.push(Day { resting: lookout, calls, drift: logbook.total(calls, lookout), report })
   }
 
   log.days.push(Day { resting: :snow, calls, drift: logbook.total(calls, :snow) })

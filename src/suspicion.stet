@@ -58,7 +58,7 @@ fn report_chance(day: Day, report: Sighting, suspect: Flock, real: Pull) -> F64 
 }
 
 // A flock's habits. If the report is about it, each is the chance of that pull and the report too.
-fn habits_with_report(day: Day, report: Sighting?, suspect: Flock, flock: Flock) -> List<F64> {
+fn habits_with_report(day: Day, suspect: Flock, flock: Flock) -> List<F64> {
   call = day.calls[Int(flock)]
   var chances = if flock == suspect {
     stray_habits(call)
@@ -66,7 +66,7 @@ fn habits_with_report(day: Day, report: Sighting?, suspect: Flock, flock: Flock)
     habits(call, your_honesty_if_loyal, _ => 1.0)
   }
 
-  if report is some(said) and said.flock == flock {
+  if day.report is some(said) and said.flock == flock {
     for at, pull in sky.all_pulls { chances[at] *= report_chance(day, said, suspect, pull) }
   }
 
@@ -74,15 +74,16 @@ fn habits_with_report(day: Day, report: Sighting?, suspect: Flock, flock: Flock)
 }
 
 // The chance of this day's drift and its report, if the suspect is the stray.
-fn day_chance(day: Day, report: Sighting?, suspect: Flock) -> F64 {
+fn day_chance(day: Day, suspect: Flock) -> F64 {
   // Any other flock kept its word, so a report about it has no bearing on the drift.
-  if report is some(said) and said.flock != suspect and said.flock != :you {
+  if day.report is some(said) and said.flock != suspect and said.flock != :you {
     call = day.calls[Int(said.flock)]
-    return report_chance(day, said, suspect, call) * day_chance(day, none, suspect)
+    return report_chance(day, said, suspect, call)
+      * day_chance(Day { ..day, report: none }, suspect)
   }
 
   rest = evidence.unexplained(day, suspect, :you)
-  suspect_habits = habits_with_report(day, report, suspect, suspect)
+  suspect_habits = habits_with_report(day, suspect, suspect)
   if suspect == :you or day.resting == :you {
     return if day.resting == suspect {
       rest.wind_chance()
@@ -91,7 +92,7 @@ fn day_chance(day: Day, report: Sighting?, suspect: Flock) -> F64 {
     }
   }
 
-  your_habits = habits_with_report(day, report, suspect, :you)
+  your_habits = habits_with_report(day, suspect, :you)
   if day.resting == suspect { return chance_with_wind(rest, your_habits) }
 
   var sum = 0.0
@@ -107,23 +108,23 @@ pub fn called_astray(day: Day, flock: Flock) -> Bool {
   day.resting != flock and day.calls[Int(flock)].waste() > 0
 }
 
-// How well this day fits the suspect's being the stray. Steering away openly counts as well as
-// lying.
-pub fn fit(day: Day, report: Sighting?, suspect: Flock) -> F64 {
+// How well this day and its report fit the suspect's being the stray. Steering away openly counts
+// as well as lying.
+pub fn fit(day: Day, suspect: Flock) -> F64 {
   waste = if called_astray(day, suspect) { day.calls[Int(suspect)].waste() } else { 0 }
-  day_chance(day, report, suspect) * F64(1 + 2 * waste)
+  day_chance(day, suspect) * F64(1 + 2 * waste)
 }
 
 pub fn weigh(log: Logbook) -> Weights {
   var weights: Weights = [1.0; 6]
   weights[Int(Flock.you)] = distrust_of_newcomer
-  for at, day in log.days { weights = updated(weights, day, log.report_on(at)) }
+  for day in log.days { weights = updated(weights, day) }
   weights
 }
 
-pub fn updated(weights: Weights, day: Day, report: Sighting? = none) -> Weights {
+pub fn updated(weights: Weights, day: Day) -> Weights {
   var next = weights
-  for flock in Flock.all { next[Int(flock)] *= fit(day, report, flock) }
+  for flock in Flock.all { next[Int(flock)] *= fit(day, flock) }
   next
 }
 

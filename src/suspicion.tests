@@ -23,7 +23,7 @@ test "steering away openly draws suspicion" {
 
 // The suspect's share after one day, on which the lookout said that Canada made this pull.
 fn share_after(day: Day, pull: Pull, suspect: Flock) -> F64 {
-  share(updated([1.0; 6], day, Sighting { flock: :canada, pull }), suspect)
+  share(updated([1.0; 6], Day { ..day, report: Sighting { flock: :canada, pull } }), suspect)
 }
 
 test "a report that the drift bears out points to the flock that it accuses" {
@@ -47,8 +47,8 @@ test "a suspect has no weight exactly when the drift rules it out, whatever is r
   drift = logbook.total(calls, resting).plus(Vector { east: across, south: down })
   day = Day { resting, calls, drift }
   for suspect in Flock.all {
-    expect (fit(day, none, suspect) == 0.0) == evidence.rules_out(day, suspect, none)
-    expect (fit(day, report, suspect) == 0.0) == evidence.rules_out(day, suspect, none)
+    expect (fit(day, suspect) == 0.0) == evidence.rules_out(day, suspect, none)
+    expect (fit(Day { ..day, report }, suspect) == 0.0) == evidence.rules_out(day, suspect, none)
   }
 }
 
@@ -58,7 +58,7 @@ test "the chances of all the drifts add up to one" {
   var sum = 0.0
   for across in -13..=13 {
     for down in -13..=13 {
-      sum += day_chance(day_with_gap(resting, across, down), none, suspect)
+      sum += day_chance(day_with_gap(resting, across, down), suspect)
     }
   }
 
@@ -70,8 +70,10 @@ test "the chances of all the reports about a flock add up to that of the drift" 
   day = day_with_gap(lookout, -1, -1)
   for suspect in Flock.all {
     for flock in logbook.workers(lookout) {
-      sum = sky.all_pulls.sum(pull => day_chance(day, Sighting { flock, pull }, suspect))
-      expect (sum - day_chance(day, none, suspect)).abs() < 0.000001
+      sum = sky.all_pulls.sum(
+        pull => day_chance(Day { ..day, report: Sighting { flock, pull } }, suspect)
+      )
+      expect (sum - day_chance(day, suspect)).abs() < 0.000001
     }
   }
 }

@@ -40,9 +40,7 @@ pub fn View.known_stray(self) -> Flock? {
 
   for at, day in @log.days {
     if @your_sightings[at] is some(seen) and day.belies_call(seen) { return seen.flock }
-    if @log.report_on(at) is some(report)
-        and report.flock == :you
-        and report.pull != @your_pulls[at] {
+    if day.report is some(report) and report.flock == :you and report.pull != @your_pulls[at] {
       return day.resting
     }
   }

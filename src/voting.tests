@@ -1,5 +1,5 @@
 import ./fixtures { day_with_gap, usual, west }
-import ./logbook { Sighting, computers }
+import ./logbook { Day, Sighting, computers }
 import ./reasons { reason }
 
 fn votes(log: Logbook, your_vote: Flock) -> List<Flock> {
@@ -36,11 +36,8 @@ test "where the evidence is thin, each flock shows its bias" {
 // After a calm first day, the lookout says that the accused pulled west, with this gap on each
 // axis.
 fn accusation(lookout: Flock, accused: Flock, gap: Int) -> Logbook {
-  Logbook {
-    days: [day_with_gap(none, 0, 0), day_with_gap(lookout, gap, gap)],
-    polls: [[lookout; 6]],
-    reports: [Sighting { flock: accused, pull: west }],
-  }
+  day = Day { ..day_with_gap(lookout, gap, gap), report: Sighting { flock: accused, pull: west } }
+  Logbook { days: [day_with_gap(none, 0, 0), day], polls: [[lookout; 6]] }
 }
 
 test "a lookout and the flock that it accuses vote for each other, whatever follows" {
@@ -70,14 +67,12 @@ test "the other flocks believe a report if the drift bears it out, and say so" {
 
 test "catching you out counts heavily against you, even in a harmless lie" {
   is_your_report = each(true, false)
-  log = Logbook {
-    days: [
-      day_with_gap(none, 0, 0),
-      day_with_gap(if is_your_report { :you } else { :greylag }, 1, -1),
-    ],
-    reports: [Sighting { flock: if is_your_report { :greylag } else { :you }, pull: usual }],
+  day = Day {
+    ..day_with_gap(if is_your_report { :you } else { :greylag }, 1, -1),
+    report: Sighting { flock: if is_your_report { :greylag } else { :you }, pull: usual },
   }
 
+  log = Logbook { days: [day_with_gap(none, 0, 0), day] }
   expect loyal_vote(log, :greylag, :canada) == :you
   expect reason(log, :greylag, :canada, :you)
     == if is_your_report { :framed(2) } else { :saw_lie(2) }

@@ -5,7 +5,7 @@ import ../evidence
 import ../fixtures { Turn }
 import ../game { Role }
 import ../journey { Journey }
-import ../logbook { Computer, Day, Flock }
+import ../logbook { Computer, Day, Flock, Sighting }
 import ../main { play }
 import ../sky { Pull }
 import ./rehearsal { rehearse }
@@ -72,11 +72,15 @@ fn check_flight(page: Str, journey: Journey, at: Int) {
   }
 }
 
+fn report_on(journey: Journey, at: Int) -> Sighting {
+  journey.log.days[at].report else panic("that day has no report")
+}
+
 // The report about the day at this index, in the words that should be used for it.
 fn report_words(journey: Journey, at: Int) -> Text {
   day = journey.log.days[at]
   watched = journey.secrets[at].watched else panic("nobody was watched")
-  (said, called) = (journey.log.reports[at - 1].pull.letters(), day.calls[Int(watched)].letters())
+  (said, called) = (report_on(journey, at).pull.letters(), day.calls[Int(watched)].letters())
   "{day.resting?.title else "Nobody"} says {watched.title} pulled {said}, not {called}."
     .replace("You says", "You say")
     .replace("says You", "says you")
@@ -85,7 +89,7 @@ fn report_words(journey: Journey, at: Int) -> Text {
 
 // The same, followed by `correction` and the real pull if the report was false.
 fn corrected_words(journey: Journey, at: Int, correction: Str) -> Text {
-  report = journey.log.reports[at - 1]
+  report = report_on(journey, at)
   real = journey.secrets[at].pulls[Int(report.flock)]
   report_words(journey, at)
     + if report.pull == real { "" } else { " ({correction} {real.letters()}.)" }
@@ -111,7 +115,7 @@ fn have_you_caught_it(journey: Journey, last_day: Int) -> Bool {
     if day.resting == :you and secret.watched == journey.stray {
       if secret.pulls[stray] != day.calls[stray] { return true }
     } else if day.resting == journey.stray and secret.watched == :you {
-      if journey.log.reports[at - 1].pull != secret.pulls[you] { return true }
+      if report_on(journey, at).pull != secret.pulls[you] { return true }
     }
   }
 
