@@ -38,7 +38,7 @@ pub fn slack(log: Logbook) -> Int {
 pub fn fill_in(log: Logbook, your_call: Pull, edit rng: Rng) -> Pulls {
   require log.days_left() > 0
 
-  var calls: Pulls = [sky.hover; 6]
+  var calls: Pulls = [sky.hover; logbook.flock_count]
   if log.resting() != :you { calls[Int(Flock.you)] = your_call }
 
   var callers = logbook.workers(log.resting()).filter(flock => flock != :you)

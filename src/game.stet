@@ -120,11 +120,13 @@ pub fn Game.fly(edit self, calls: Pulls, your_pull: Pull, your_watch: Computer? 
     some(flock) => lookout.pick(@journey.log, flock, edit @watch_lots)
   }
 
-  wind = Wind { east: sky.gusts[@weather.below(4)], south: sky.gusts[@weather.below(4)] }
+  wind = Wind { east: draw_gust(edit @weather), south: draw_gust(edit @weather) }
 
   // allow(slow-guard): Finding who rests takes one count of six ballots, once a day.
   @journey.fly(calls, your_pull, stray_pull, wind, watched)
 }
+
+fn draw_gust(edit weather: Rng) -> sky.Gust { sky.gusts[weather.below(sky.gusts.size)] }
 
 // The lookout reports. `your_report` is the pull that you say you saw, if that's you.
 pub fn Game.report(edit self, your_report: Pull?) {
@@ -247,7 +249,7 @@ pub fn Game.vote(edit self, your_vote: Computer) -> Ballots {
     the_log_shows_who_was_caught(@journey, voter, suspect)
   }
 
-  var ballots: Ballots = [your_vote; 6]
+  var ballots: Ballots = [your_vote; logbook.flock_count]
   for voter in logbook.computers {
     ballots[Int(voter)] = voting.loyal_vote(@journey.log, voter, your_vote)
   }

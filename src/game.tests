@@ -116,7 +116,7 @@ test "no draw of the weather or the lots rules out a deal" {
     game = Game.new(seed, none)
     var rng = copy [game.weather, game.lots, game.watch_lots, game.stray_lots][which]
     for at in 0..5 {
-      seen.add((game.journey.stray, game.journey.wanted, at, rng.below(4)))
+      seen.add((game.journey.stray, game.journey.wanted, at, rng.below(sky.gusts.size)))
     }
   }
 
@@ -199,7 +199,7 @@ fn fit_for_you(log: Logbook, suspect: Flock) -> F64 {
 // The flock that you watch, or vote for.
 fn target(view: View, style: Style, edit dice: Rng) -> Computer {
   match style {
-    :careless => logbook.computers[dice.below(5)]
+    :careless => logbook.computers[dice.below(logbook.computers.size)]
     :sharp =>
       logbook.computers.max_by(flock => fit_for_you(view.log, flock)) else panic("there are five")
     :honest | :brazen | :cunning => prime_suspect(view.log)

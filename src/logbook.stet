@@ -17,6 +17,12 @@ pub const computers: [Computer; 5] = [:barnacle, :canada, :greylag, :pinkfoot, :
 pub const flock_count = 6
 pub const day_count = 7
 
+// The code finds a day by its index, which is `at` in every list that has an entry for each day.
+// The player hears of it by its number, counted from 1, so a number is only for what's said.
+pub type DayNumber = Int where it >= 1
+
+pub fn day_number(at: Int) -> DayNumber { at + 1 }
+
 // These have an entry for each flock, in the table's order.
 pub type Pulls = [Pull; flock_count]
 pub type Ballots = [Flock; flock_count]

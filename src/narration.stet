@@ -39,7 +39,7 @@ pub fn morning(log: Logbook) -> Text {
   }
 
   """
-    ======== Day {log.days.size + 1} of {logbook.day_count} ========
+    ======== Day {logbook.day_number(log.days.size)} of {logbook.day_count} ========
     Lake Halcyon is {course.to_home(log).words()}, {outlook}.
     {resting}
     """

@@ -1,31 +1,34 @@
 // The grounds that a computer flock gives for its vote. Like the vote, they come from the logbook
 // and your vote, and no secrets.
 import ./evidence
-import ./logbook { Computer, Flock, Logbook }
+import ./logbook { Computer, Day, DayNumber, Flock, Logbook, day_number }
 import ./quarrels
 import ./sky
 import ./suspicion
 import ./voting { Bias, bias_of, is_biased_against }
 
-// Days are counted from 1.
+// A reason is said aloud, so it names a day by its number.
 pub type Reason =
   | cornered
   | only_suspect
-  | saw_lie(day: Int)
-  | framed(day: Int)
+  | saw_lie(day: DayNumber)
+  | framed(day: DayNumber)
   | bias(Bias)
   | persuaded
-  | accused(day: Int)
-  | doubtful_report(day: Int)
-  | quiet_rest(day: Int)
-  | called_astray(day: Int)
-  | gap_fits(day: Int)
+  | accused(day: DayNumber)
+  | doubtful_report(day: DayNumber)
+  | quiet_rest(day: DayNumber)
+  | called_astray(day: DayNumber)
+  | gap_fits(day: DayNumber)
   | newcomer
   | hunch
 
+// The day that a listener takes this number to mean.
+spec fn cited_day(log: Logbook, number: DayNumber) -> Day? { log.days.get(number - 1) }
+
 // Whether that day's report was the lookout's, and had the accused pulling other than it called.
-spec fn has_accusation(log: Logbook, number: Int, lookout: Flock, accused: Flock) -> Bool {
-  log.days.get(number - 1) is some(day)
+spec fn has_accusation(log: Logbook, number: DayNumber, lookout: Flock, accused: Flock) -> Bool {
+  cited_day(log, number) is some(day)
     and day.report is some(report)
     and day.resting == lookout
     and report.flock == accused
@@ -33,7 +36,7 @@ spec fn has_accusation(log: Logbook, number: Int, lookout: Flock, accused: Flock
 }
 
 // Whether the logbook and your vote bear out what the voter says. The wind can make a gap of one
-// beat on each axis.
+// beat on each axis, and a full pull is three. Those are written out so as not to trust the code.
 spec fn is_borne_out(
   grounds: Reason,
   log: Logbook,
@@ -52,19 +55,22 @@ spec fn is_borne_out(
     :doubtful_report(number) => any accused: Flock { has_accusation(log, number, vote, accused) }
     :bias(bias) => bias == bias_of(voter) and is_biased_against(log, voter, your_vote, vote)
     :persuaded => vote == your_vote
-    :quiet_rest(number) => log.days.get(number - 1) is some(day)
+    :quiet_rest(number) => cited_day(log, number) is some(day)
       and day.resting == vote
       and -1 <= day.gap().east <= 1
       and -1 <= day.gap().south <= 1
-    :called_astray(number) => log.days.get(number - 1) is some(day)
+    :called_astray(number) => cited_day(log, number) is some(day)
       and day.resting != vote
       and day.calls[Int(vote)].east + day.calls[Int(vote)].south < 3
     :gap_fits(number) =>
-      log.days.get(number - 1) is some(day) and day.resting != vote and day.drift != day.called()
+      cited_day(log, number) is some(day) and day.resting != vote and day.drift != day.called()
     :newcomer => vote == :you
     :hunch => true
   }
 }
+
+// Another suspect has to weigh this many times more before a vote counts as against the evidence.
+const clear_lead = 1.01
 
 // The grounds that a flock gives for a vote. They're worked out the same way for the stray.
 pub fn reason(log: Logbook, voter: Computer, your_vote: Flock, vote: Flock) -> Reason {
@@ -75,11 +81,12 @@ pub fn reason(log: Logbook, voter: Computer, your_vote: Flock, vote: Flock) -> R
   if left == [vote] { return :only_suspect }
 
   if quarrels.first_day(log, voter, vote) is some(at) {
-    return if log.days[at].accuses(voter, vote) { :saw_lie(at + 1) } else { :framed(at + 1) }
+    number = day_number(at)
+    return if log.days[at].accuses(voter, vote) { :saw_lie(number) } else { :framed(number) }
   }
 
   weights = voting.weights_for(log, voter)
-  if left.any(other => weights[Int(other)] > 1.01 * weights[Int(vote)]) {
+  if left.any(other => weights[Int(other)] > clear_lead * weights[Int(vote)]) {
     if is_biased_against(log, voter, your_vote, vote) { return :bias(bias_of(voter)) }
     if vote == your_vote { return :persuaded }
   }
@@ -88,11 +95,11 @@ pub fn reason(log: Logbook, voter: Computer, your_vote: Flock, vote: Flock) -> R
     if report_against(log, at, vote) is some(grounds) { return grounds }
 
     day = log.days[at]
-    if day.resting == vote { return :quiet_rest(at + 1) }
+    if day.resting == vote { return :quiet_rest(day_number(at)) }
     return if suspicion.called_astray(day, vote) {
-      :called_astray(at + 1)
+      :called_astray(day_number(at))
     } else {
-      :gap_fits(at + 1)
+      :gap_fits(day_number(at))
     }
   }
 
@@ -102,17 +109,20 @@ pub fn reason(log: Logbook, voter: Computer, your_vote: Flock, vote: Flock) -> R
 // An accusation on the day at this index casts doubt on the accused, and on the lookout too.
 fn report_against(log: Logbook, at: Int, suspect: Flock) -> Reason? {
   day = log.days[at]
-  if day.accuses(try day.resting, suspect) { return :accused(at + 1) }
-  if day.accuses(suspect, try day.report?.flock) { :doubtful_report(at + 1) } else { none }
+  if day.accuses(try day.resting, suspect) { return :accused(day_number(at)) }
+  if day.accuses(suspect, try day.report?.flock) { :doubtful_report(day_number(at)) } else { none }
 }
+
+// A day points to a suspect if it gives it a quarter more than an even share of the suspicion.
+const telling_share = 1.25 / F64(logbook.flock_count)
 
 // The day that points most clearly to the suspect, if any points there more than chance would.
 fn worst_day(log: Logbook, suspect: Flock) -> Int? {
   claim if result is some(at) { 0 <= at < log.days.size and can_be_cited(log, at, suspect) }
 
-  var worst: Int? = none, worst_share = 1.25 / F64(logbook.flock_count)
+  var worst: Int? = none, worst_share = telling_share
   for at, day in log.days {
-    share = suspicion.share(suspicion.updated([1.0; 6], day), suspect)
+    share = suspicion.share(suspicion.updated(suspicion.even_weights, day), suspect)
     if share > worst_share and can_be_cited(log, at, suspect) {
       worst = at
       worst_share = share

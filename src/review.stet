@@ -1,7 +1,7 @@
 // Looking back over a flight: the log that you can ask for, and the ending, which reveals all.
 import ./chart
 import ./journey { Journey }
-import ./logbook { Flock, Logbook, Sighting }
+import ./logbook { Flock, Logbook, Sighting, day_number }
 import ./narration
 import ./sky
 import ./view { View }
@@ -17,7 +17,7 @@ pub fn log(view: View) -> Text {
       cells[Int(Flock.you)].add(">{view.your_pulls[at].letters()}")
     }
 
-    rows.push(["{at + 1}"] + cells + [day.gap().words()])
+    rows.push(["{day_number(at)}"] + cells + [day.gap().words()])
     if view.log.polls.get(at) is some(ballots) {
       rows.push(["vote"] + ballots.map(flock => flock.title.lower_ascii()))
     }
@@ -33,7 +33,7 @@ fn report_lines(logged: Logbook, known: [Sighting?], correction: Str) -> List<Te
   var lines = List<Text>()
   for at, day in logged.days {
     report = day.report else continue
-    var line = "  Day {at + 1}: {narration.testimony(day, report)}"
+    var line = "  Day {day_number(at)}: {narration.testimony(day, report)}"
     if known[at] is some(seen) and seen != report {
       line.add(" ({correction} {seen.pull.letters()}.)")
     }
@@ -56,7 +56,7 @@ fn true_log(journey: Journey) -> Text {
     }
 
     wind = if secret.wind.vector() == sky.still { "calm" } else { secret.wind.vector().letters() }
-    rows.push(["{at + 1}"] + cells + [wind, day.drift.figures()])
+    rows.push(["{day_number(at)}"] + cells + [wind, day.drift.figures()])
   }
 
   narration.columns(rows)

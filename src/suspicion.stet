@@ -7,6 +7,8 @@ import ./sky { Pull, Vector }
 // A number for each flock, in the table's order.
 pub type Weights = [F64; logbook.flock_count]
 
+pub const even_weights: Weights = [1.0; logbook.flock_count]
+
 // What the flocks believe about how often a word is kept.
 const stray_honesty = 0.5
 const your_honesty_if_loyal = 0.85
@@ -116,7 +118,7 @@ pub fn fit(day: Day, suspect: Flock) -> F64 {
 }
 
 pub fn weigh(log: Logbook) -> Weights {
-  var weights: Weights = [1.0; 6]
+  var weights = even_weights
   weights[Int(Flock.you)] = distrust_of_newcomer
   for day in log.days { weights = updated(weights, day) }
   weights

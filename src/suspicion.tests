@@ -23,7 +23,7 @@ test "steering away openly draws suspicion" {
 
 // The suspect's share after one day, on which the lookout said that Canada made this pull.
 fn share_after(day: Day, pull: Pull, suspect: Flock) -> F64 {
-  share(updated([1.0; 6], Day { ..day, report: Sighting { flock: :canada, pull } }), suspect)
+  share(updated(even_weights, Day { ..day, report: Sighting { flock: :canada, pull } }), suspect)
 }
 
 test "a report that the drift bears out points to the flock that it accuses" {
