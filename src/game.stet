@@ -5,11 +5,12 @@ import ./evidence
 import ./journey { Journey }
 import ./logbook { Ballots, Computer, Flock, Logbook, Pulls, Sighting }
 import ./lookout
-import ./quarrels
 import ./sky { Lake, Pull, Wind, WrongLake }
 import ./stray { Stray }
 import ./view { View }
 import ./voting
+
+part lemmas/game
 
 pub type Role = loyal | stray
 
@@ -177,14 +178,7 @@ pub fn Game.report(edit self, your_report: Pull?) {
   @journey.record_report(claimed)
 
   // The stray goes by the logbook, which shows just who has caught it out.
-  prove every other: Computer {
-    if @journey.stray != :you and other != @journey.stray {
-      @journey.has_caught(other, @journey.stray)
-        == quarrels.are_at_odds(@journey.log, other, @journey.stray)
-    }
-  } by {
-    the_log_shows_who_was_caught(@journey, other, @journey.stray)
-  }
+  proof journey.the_log_shows_who_was_caught(@journey)
 }
 
 fn computer_report(log: Logbook, seen: Sighting, traitor: Stray?, lot: F64) -> Pull {
@@ -235,19 +229,9 @@ pub fn Game.vote(edit self, your_vote: Computer) -> Ballots {
     }
   }
 
-  // A loyal flock always has somebody left to suspect.
+  // A loyal flock always has somebody left to suspect, and the logbook shows whom it has caught.
   proof journey.the_stray_is_never_cleared(@journey)
-
-  prove every voter: Computer {
-    every suspect: Computer {
-      if voter != @journey.stray {
-        @journey.has_caught(voter, suspect) == quarrels.are_at_odds(@journey.log, voter, suspect)
-          and (not @journey.has_caught(voter, suspect) or suspect == @journey.stray)
-      }
-    }
-  } by {
-    the_log_shows_who_was_caught(@journey, voter, suspect)
-  }
+  proof journey.the_log_shows_who_was_caught(@journey)
 
   var ballots: Ballots = [your_vote; logbook.flock_count]
   for voter in logbook.computers {
@@ -260,71 +244,4 @@ pub fn Game.vote(edit self, your_vote: Computer) -> Ballots {
 
   @journey.record_poll(ballots)
   ballots
-}
-
-// Once the day's report is in, a loyal flock can tell from the logbook alone whether it has caught
-// another computer flock out. Only the stray is ever caught.
-proof fn the_log_shows_who_was_caught(flight: Journey, witness: Computer, suspect: Computer) {
-  require flight.log.reporter() is none
-
-  claim if witness != flight.stray {
-    flight.has_caught(witness, suspect) == quarrels.are_at_odds(flight.log, witness, suspect)
-  }
-
-  claim if witness != flight.stray and flight.has_caught(witness, suspect) {
-    suspect == flight.stray
-  }
-}
-
-// Two games look the same to you if they agree on the logbook, your own pulls, the pulls that you
-// watched and your side. It makes no difference which computer flock strays, where to, how it
-// pulled unwatched, what the wind was or what another lookout saw.
-pub proof fn the_view_keeps_secrets(first: Game, second: Game) {
-  require first.journey.log == second.journey.log
-  require every at, secret in first.journey.secrets {
-    secret.pulls[Int(Flock.you)] == second.journey.secrets[at].pulls[Int(Flock.you)]
-  }
-
-  require every at, secret in first.journey.secrets {
-    first.journey.log.days[at].resting != :you
-      or secret.sighting() == second.journey.secrets[at].sighting()
-  }
-
-  require (first.journey.stray == :you) == (second.journey.stray == :you)
-  require first.journey.stray != :you or first.journey.wanted == second.journey.wanted
-
-  claim first.view() == second.view()
-}
-
-// The calls follow from the logbook, your call and the lots, whatever the secrets are. Nothing
-// calls this. It's a proof about two runs.
-pub fn the_calls_keep_secrets(
-  edit first: Game,
-  edit second: Game,
-  your_call: Pull,
-) -> ProofOnly<Bool> {
-  claim result
-
-  spec are_alike = first.journey.log == second.journey.log and identical(first.lots, second.lots)
-  first_calls = first.call(your_call)
-  second_calls = second.call(your_call)
-  proof_only(not are_alike or (first_calls == second_calls and identical(first.lots, second.lots)))
-}
-
-// No pull depends on who is watched, whether by you or by lot.
-pub fn the_watch_is_secret(
-  edit first: Game,
-  edit second: Game,
-  calls: Pulls,
-  your_pull: Pull,
-  watches: [Computer; 2],
-) -> ProofOnly<Bool> {
-  claim result
-
-  spec are_alike = first.journey == second.journey and identical(first.caution, second.caution)
-  first.fly(calls, your_pull, watches[0])
-  second.fly(calls, your_pull, watches[1])
-  proof_only(
-    not are_alike or first.journey.secrets.last()?.pulls == second.journey.secrets.last()?.pulls
-  )
 }

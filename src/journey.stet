@@ -1,8 +1,11 @@
 // The whole truth about a flight: the public logbook, and the secrets behind it.
 import ./evidence
-import ./logbook { Ballots, Day, Flock, Logbook, Pulls, Sighting }
+import ./logbook { Ballots, Computer, Day, Flock, Logbook, Pulls, Sighting }
+import ./quarrels
 import ./sky { Lake, Pull, Wind, WrongLake }
 import ./view { View }
+
+part lemmas/journey
 
 // What really moved the palace on one day, and whose rope the lookout watched, if there was one.
 pub data Secret { pulls: Pulls, wind: Wind, watched: Flock? = none }
@@ -78,6 +81,12 @@ pub spec fn adds_up(report: Sighting, day: Day) -> Bool {
   pulls[Int(report.flock)] = report.pull
   (east, south) = shortfall(day, pulls)
   -1 <= east <= 1 and -1 <= south <= 1
+}
+
+// What these pulls leave of the day's drift, east and south.
+spec fn shortfall(day: Day, pulls: Pulls) -> (Int, Int) {
+  (east, south) = working_sum(pulls, day.resting)
+  (day.drift.east - east, day.drift.south - south)
 }
 
 // East and south, added up over all six flocks, less the one that rests.
@@ -235,69 +244,4 @@ pub fn Journey.view(self) -> View {
     your_sightings: @your_sightings(),
     wanted: if @stray == :you { @wanted } else { none },
   }
-}
-
-// A day never rules out a suspect if there's any way for that suspect to have caused it.
-pub proof fn possible_suspects_stay(day: Day, suspect: Flock, secret: Secret) {
-  require explains(secret, day, suspect)
-
-  claim not evidence.rules_out(day, suspect, none)
-  claim not evidence.rules_out(day, suspect, secret.pulls[Int(Flock.you)])
-}
-
-// And it rules out all the others: a suspect that stays really could have caused the drift.
-pub proof fn remaining_suspects_are_possible(day: Day, suspect: Flock, your_pull: Pull?) {
-  require not evidence.rules_out(day, suspect, your_pull)
-
-  claim any secret: Secret {
-    explains(secret, day, suspect)
-      and (your_pull is none or your_pull == secret.pulls[Int(Flock.you)])
-  }
-
-  spec guess = best_guess(day, suspect, your_pull)
-  prove explains(guess, day, suspect) by { cases suspect }
-  prove your_pull is none or your_pull == guess.pulls[Int(Flock.you)]
-}
-
-// You, the suspect and the wind each cover as much as they can of what the other calls leave.
-spec fn best_guess(day: Day, suspect: Flock, your_pull: Pull?) -> Secret {
-  var pulls = day.calls
-  pulls[Int(suspect)] = sky.hover
-  pulls[Int(Flock.you)] = sky.hover
-  pulls[Int(Flock.you)] = your_pull else pull_toward(shortfall(day, pulls))
-  if suspect != :you { pulls[Int(suspect)] = pull_toward(shortfall(day, pulls)) }
-  (east, south) = shortfall(day, pulls)
-  Secret { pulls, wind: Wind { east: east.clamp(-1, 1), south: south.clamp(-1, 1) } }
-}
-
-spec fn shortfall(day: Day, pulls: Pulls) -> (Int, Int) {
-  (east, south) = working_sum(pulls, day.resting)
-  (day.drift.east - east, day.drift.south - south)
-}
-
-// It leaves the last beat east or west to the wind, so as to have more for south or north.
-spec fn pull_toward(distance: (Int, Int)) -> Pull {
-  east = (distance.0 - distance.0.sign()).clamp(-sky.max_beats, sky.max_beats)
-  spare = sky.max_beats - east.abs()
-  Pull { east, south: distance.1.clamp(-spare, spare) }
-}
-
-pub proof fn the_stray_is_never_cleared(journey: Journey) {
-  claim not evidence.is_cleared(journey.log.days, journey.stray)
-  claim not evidence.is_cleared_for_you(journey.log.days, journey.your_pulls(), journey.stray)
-  claim not journey.view().is_cleared(journey.stray)
-
-  prove every at, day in journey.log.days {
-    not evidence.rules_out(day, journey.stray, none)
-      and not evidence.rules_out(day, journey.stray, journey.secrets[at].pulls[Int(Flock.you)])
-  } by {
-    possible_suspects_stay(day, journey.stray, journey.secrets[at])
-  }
-}
-
-// If you're loyal, you know the stray exactly when you've caught it out. It's never another flock.
-pub proof fn what_you_know_is_true(journey: Journey) {
-  claim if journey.view().known_stray() is some(known) { known == journey.stray }
-  claim (journey.view().known_stray() is not none)
-    == (journey.stray != :you and journey.has_caught(:you, journey.stray))
 }
