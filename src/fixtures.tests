@@ -30,8 +30,10 @@ pub type Offset = Int where -9 <= it <= 9
 // Every flock calls this pull on every day and keeps its word, and Canada rests.
 pub fn fly_to_the_end(pull: Pull, stray: Flock, wanted: WrongLake) -> Journey {
   var journey = Journey.new(stray, wanted)
+  stray_pull: Pull? = if stray == :you { none } else { pull }
   loop {
-    journey.fly([pull; 6], pull, pull, sky.calm, journey.log.next_lookout().map(_ => Flock.snow))
+    watched = journey.log.next_lookout().map(_ => Flock.snow)
+    journey.fly([pull; 6], pull, stray_pull, sky.calm, watched)
     if journey.is_over() { return journey }
     if journey.log.reporter() is not none { journey.record_report(pull) }
     journey.record_poll([Flock.canada; 6])

@@ -109,12 +109,7 @@ pub fn Game.fly(edit self, calls: Pulls, your_pull: Pull, your_watch: Computer? 
   // The secrets can't get into tomorrow's calls by way of the lots.
   claim identical(@lots, old @lots)
 
-  stray_pull = if @computer_stray() is some(traitor) {
-    traitor.pull(@journey.log, calls)
-  } else {
-    your_pull
-  }
-
+  stray_pull = @computer_stray()?.pull(@journey.log, calls)
   watched: Flock? = match @journey.log.next_lookout() {
     none => none
     some(:you) => your_watch
@@ -181,6 +176,8 @@ pub fn Game.report(edit self, your_report: Pull?) {
   proof journey.the_log_shows_who_was_caught(@journey)
 }
 
+// Only the stray gets to choose its report. `Journey.record_report` would discard a loyal flock's
+// lie anyway, but the stray mustn't be shown what another lookout saw.
 fn computer_report(log: Logbook, seen: Sighting, traitor: Stray?, lot: F64) -> Pull {
   if traitor is some(liar) and log.reporter() == liar.flock {
     liar.report(log, seen, lot)
@@ -205,16 +202,14 @@ pub fn Game.vote(edit self, your_vote: Computer) -> Ballots {
       or result[Int(voter)] == voting.loyal_vote(old @journey.log, voter, your_vote)
   }
 
-  // Nobody votes for their own flock, and a loyal flock never accuses one that it knows is
-  // innocent. Nor does the stray, while it has another to suspect.
+  // Nobody votes for their own flock.
   claim every voter: Flock { result[Int(voter)] != voter }
-  claim every voter: Computer {
-    voter == @journey.stray or not evidence.is_cleared(@journey.log.days, result[Int(voter)])
-  }
 
+  // A loyal flock never accuses one that's cleared, and nor does the stray, while it has another to
+  // suspect.
   claim every voter: Computer {
     if evidence.is_cleared(@journey.log.days, result[Int(voter)]) {
-      every other: Flock {
+      voter == @journey.stray and every other: Flock {
         other == voter or evidence.is_cleared(@journey.log.days, other)
       }
     }

@@ -105,16 +105,17 @@ pub fn Journey.is_over(self) -> Bool { @log.days.size == logbook.day_count }
 
 pub fn Journey.is_time_to_fly(self) -> Bool { @log.polls.size == @log.days.size }
 
-// Flies one day. If you're the stray, `stray_pull` is ignored, as is a resting flock's pull.
+// Flies one day. `stray_pull` is none if you're the stray. A resting flock's pull is ignored.
 pub fn Journey.fly(
   edit self,
   calls: Pulls,
   your_pull: Pull,
-  stray_pull: Pull,
+  stray_pull: Pull?,
   wind: Wind,
   watched: Flock? = none,
 ) {
   require @is_time_to_fly()
+  require (stray_pull is none) == (@stray == :you)
   require (watched is none) == (@log.next_lookout() is none)
   require watched is none or watched != @log.resting()
   claim @log.days.size == old @log.days.size + 1
@@ -133,7 +134,7 @@ pub fn Journey.fly(
 
   resting = @log.resting()
   var pulls = calls
-  pulls[Int(@stray)] = stray_pull
+  if stray_pull is some(pull) { pulls[Int(@stray)] = pull }
   pulls[Int(Flock.you)] = your_pull
   drift = logbook.total(pulls, resting).plus(wind.vector())
   @log.days.push(Day { resting, calls, drift })
@@ -146,7 +147,8 @@ pub fn Journey.last_sighting(self) -> Sighting {
 }
 
 // A loyal computer flock reports what it saw, so `claimed` is ignored unless the lookout is you or
-// the stray.
+// the stray. The game asks only those two for a report, but this doesn't take that on trust: every
+// journey claims that a loyal report is true, whoever calls this.
 pub fn Journey.record_report(edit self, claimed: Pull) {
   require @log.reporter() is not none
   claim adds_just_a_report(old @log, @log) and @secrets == old @secrets
