@@ -2,7 +2,7 @@
 import unicode
 import ./course
 import ./evidence
-import ./logbook { Ballots, Day, Flock, Logbook, Pulls, Sighting }
+import ./logbook { Ballots, Computer, Day, Flock, Logbook, Pulls, Sighting }
 import ./reasons
 import ./sky { Vector }
 import ./suspicion
@@ -58,17 +58,18 @@ pub fn bearing(position: Vector) -> Text {
 }
 
 pub fn calls(log: Logbook, called: Pulls) -> Text {
-  var text = columns([heading(""), ["Calls"] + call_cells(called, log.resting())])
-  if log.days_left() == 1 {
-    end = log.position().plus(logbook.total(called, log.resting()))
-    text.add("\nAs called, the palace ends up {bearing(end)}.")
-    text.add(match sky.margin(end) {
-      some(margin) => "\nA gap of {margin.west} west or {margin.north} north would miss it."
-      none => "\nThat misses it."
-    })
+  columns([heading(""), ["Calls"] + call_cells(called, log.resting())])
+}
+
+// Where the last day's calls would leave the palace, and how much room that leaves for a gap.
+pub fn forecast(log: Logbook, called: Pulls) -> Text {
+  end = log.position().plus(logbook.total(called, log.resting()))
+  room = match sky.margin(end) {
+    some(margin) => "A gap of {margin.west} west or {margin.north} north would miss it."
+    none => "That misses it."
   }
 
-  text
+  "As called, the palace ends up {bearing(end)}.\n{room}"
 }
 
 // The latest day's drift, and what you can make of it.
@@ -93,20 +94,21 @@ fn deduction(view: View, at: Int) -> Text {
   subject = if lie == sky.still { "That" } else { "The rest" }
   if gap.beats_beyond_wind() == 0 { return "{subject} could be just the wind." }
 
-  needed = Flock.all.map(flock => {
-    if flock == :you { return "-" }
-    if view.is_cleared(flock) { return "cleared" }
-    day.calls[Int(flock)].vector().plus(gap).letters()
-  })
-
-  is_stretch = logbook.computers.any(flock => {
-    not view.is_cleared(flock) and day.calls[Int(flock)].vector().plus(gap).beats() > sky.max_beats
-  })
+  var needs: List<Text> = ["Needs", "-"], is_stretch = false
+  for flock in logbook.computers {
+    if view.is_cleared(flock) {
+      needs.push("cleared")
+    } else {
+      needed = day.calls[Int(flock)].vector().plus(gap)
+      needs.push(needed.letters())
+      if needed.beats() > sky.max_beats { is_stretch = true }
+    }
+  }
 
   caveat = if is_stretch { "\n  (Past three beats, the wind must have helped.)" } else { "" }
   """
     {subject} is more than wind. Somebody lied! What would each have had to pull?
-    {columns([heading(""), ["Needs"] + needed])}{caveat}
+    {columns([heading(""), needs])}{caveat}
     """
 }
 
@@ -144,14 +146,13 @@ pub fn report(log: Logbook) -> Text {
   "Lookout: {testimony(day, day.report else panic("there's no report yet"))}"
 }
 
-fn names(flocks: [Flock]) -> Text {
+fn names(flocks: [Computer]) -> Text {
   if flocks.is_empty() { "nobody" } else { flocks.map(flock => flock.title).join(", ") }
 }
 
 pub fn suspects(view: View) -> Text {
-  others = Flock.all.filter(flock => flock != :you)
-  cleared = names(others.filter(flock => view.is_cleared(flock)))
-  left = names(others.filter(flock => not view.is_cleared(flock)))
+  cleared = names(logbook.computers.filter(flock => view.is_cleared(flock)))
+  left = names(logbook.computers.filter(flock => not view.is_cleared(flock)))
   var text = "Cleared: {cleared}.\nSuspects: {left}."
   if view.known_stray() is some(stray) { text.add("\nYou know that {stray.title} is the stray.") }
   if view.wanted is none and evidence.is_cleared(view.log.days, :you) {

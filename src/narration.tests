@@ -95,7 +95,7 @@ test "the palace misses Lake Halcyon exactly when the gap reaches the margin tha
     polls: List.filled(6, [Flock.canada; 6]),
   }
 
-  line = calls(log, called).lines()[3]
+  line = forecast(log, called).lines()[1]
   if sky.landing(end, Lake.westmere) != :halcyon {
     expect line == "That misses it."
     return

@@ -92,21 +92,27 @@ fn fly(edit game: Game, edit input: io.Reader) {
 fn settle_move(game: Game, edit input: io.Reader) -> Move {
   // Unless you're resting, the move is the last call and the last pull that you typed.
   claim if succeeds and game.view().log.resting() != :you {
-    last ask_pull returned call
+    last ask_call_or_report returned call
       and last ask_real_pull returned some(pull)
       and result == Move { call, pull }
   }
 
   // You're asked for another call exactly when you've taken one back, and Enter offers the new one.
-  claim before ask_pull { ask_pull never called or last ask_real_pull returned none }
+  claim before ask_call_or_report {
+    ask_call_or_report never called or last ask_real_pull returned none
+  }
+
   claim before ask_real_pull(_, _, offered) {
-    ask_pull.calls.size == ask_real_pull.calls.size + 1
-      and last ask_pull returned typed
+    ask_call_or_report.calls.size == ask_real_pull.calls.size + 1
+      and last ask_call_or_report returned typed
       and offered == typed
   }
 
   // Even for a call that you go on to take back, the calls that you're shown are the game's own.
   claim before narration.calls(_, shown) { last Game.preview_calls returned made and shown == made }
+  claim before narration.forecast(_, shown) {
+    last Game.preview_calls returned made and shown == made
+  }
 
   view = game.view()
   is_resting = view.log.resting() == :you
@@ -114,10 +120,13 @@ fn settle_move(game: Game, edit input: io.Reader) -> Move {
     call = if is_resting {
       sky.hover
     } else {
-      ask_pull(edit input, view, "What do you call?", usual_call)
+      ask_call_or_report(edit input, view, "What do you call?", usual_call)
     }
 
-    Console.print(narration.calls(view.log, game.preview_calls(call)))
+    calls = game.preview_calls(call)
+    Console.print(narration.calls(view.log, calls))
+    if view.log.days_left() == 1 { Console.print(narration.forecast(view.log, calls)) }
+
     if is_resting { return Move { call, pull: sky.hover } }
     if ask_real_pull(edit input, view, call) is some(pull) { return Move { call, pull } }
     Console.print("Taken back.")
@@ -128,14 +137,14 @@ fn hear_report(edit game: Game, edit input: io.Reader) {
   // If you're the lookout, the pull that's reported is the one that you just typed.
   claim before Game.report(_, made) {
     (old game).view().your_last_sighting() is none
-      or (last ask_pull returned typed and made == typed)
+      or (last ask_call_or_report returned typed and made == typed)
   }
 
   view = game.view()
   var your_report: Pull? = none
   if view.your_last_sighting() is some(seen) {
     Console.print(narration.sighting(seen))
-    your_report = ask_pull(edit input, view, "What do you report?", seen.pull)
+    your_report = ask_call_or_report(edit input, view, "What do you report?", seen.pull)
   }
 
   game.report(your_report)
@@ -165,7 +174,7 @@ spec fn was_just_typed(reply: Str) -> Bool {
   last io.Reader.read_line returned some(line) and reply == replies.tidy(line)
 }
 
-fn ask_pull(edit input: io.Reader, view: View, question: Str, suggestion: Pull) -> Pull {
+fn ask_call_or_report(edit input: io.Reader, view: View, question: Str, suggestion: Pull) -> Pull {
   // The answer is the one that you just typed, so a mistake is never taken for a pull.
   claim before replies.pull(reply, offered) { was_just_typed(reply) and offered == suggestion }
   claim if succeeds { last replies.pull returned typed and result == typed }
@@ -180,7 +189,7 @@ fn ask_real_pull(edit input: io.Reader, view: View, call: Pull) -> Pull? {
   claim if succeeds { (result is none) == was_just_typed("undo") }
 
   question = offering("What do you really pull, in secret?", call)
-  ask_until_undo(edit input, view, question, reply => replies.pull(reply, call))
+  ask_allowing_undo(edit input, view, question, reply => replies.pull(reply, call))
 }
 
 fn offering(question: Str, suggestion: Pull) -> Text {
@@ -196,13 +205,13 @@ fn ask<T: Plain>(
   parse: fn(Str) -> T fails Mistake,
 ) -> T {
   loop {
-    if ask_until_undo(edit input, view, question, parse) is some(answer) { return answer }
+    if ask_allowing_undo(edit input, view, question, parse) is some(answer) { return answer }
     Console.print("That can't be taken back.")
   }
 }
 
 // Asks until it gets an answer, or none for `undo`, and carries out any other commands meanwhile.
-fn ask_until_undo<T: Plain>(
+fn ask_allowing_undo<T: Plain>(
   edit input: io.Reader,
   view: View,
   question: Str,

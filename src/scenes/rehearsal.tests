@@ -45,6 +45,7 @@ pub fn rehearse(seed: Int, role: Role, turns: [Turn; 7]) -> (Script, Journey) {
     script.answer_pull(morning, call_question, turn.call)
     calls = game.call(turn.call)
     script.show(narration.calls(morning.log, calls))
+    if morning.log.days.size == 6 { script.show(narration.forecast(morning.log, calls)) }
     script.answer_pull(morning, pull_question(turn.call.letters()), turn.pull)
     if morning.log.resting() == :you and morning.log.days.size < 6 {
       script.answer(morning, watch_question, :no_such_flock, turn.watch.name)
