@@ -36,18 +36,18 @@
 ## Other rules
 
 ### The flight
-- The first day has no resting flock, and the last has no vote. A flock may rest many days running.
-  It neither calls nor pulls while it rests, but it votes.
+- The first day has no resting flock. A flock may rest many days running. It neither calls nor pulls
+  while it rests, but it votes.
 - On each axis, the wind is calm half the time, and one beat either way a quarter of the time each.
-- You may lie in a pull on either side. Loyal computer flocks allow for that before they clear
-  anybody, so when you're the stray, nobody is cleared.
+- Loyal computer flocks allow for your breaking your word before they clear anybody, so when you're
+  the stray, nobody is cleared.
 - A tie for the nearest lake goes to Lake Halcyon, and otherwise to the lake that the stray wants.
   If the palace lands on the lake that neither side wanted, everybody loses.
 
 ### The computer flocks
 - The flocks start out half again as suspicious of you as of one another, whichever side you're on.
 - A flock that catches you out, in a pull or a report, counts it heavily against you, but not as
-  proof. The others weigh a report, together with the drift, as testimony that may be false.
+  proof.
 - A computer lookout picks whom to watch by lot, favoring those it suspects, and passing over any
   that the drifts clear.
 - A flock's remark on its vote is true to the log, even the stray's. It may cite a report, which
@@ -73,12 +73,5 @@
   report, and marks a false one with the real pull.
 - The seed is shown only at the end, since it gives the deal away. A fresh one has up to 18 digits,
   so that it can't be found by trying them all.
-
-### What you type
-- You vote first, in the open.
-- Enter takes the suggested pull, but a vote or a watch has to be typed. Capitals don't matter.
-- At the pull question, `undo` prints "Taken back." and asks for your call again, without the
-  morning's lines. At any other, it prints "That can't be taken back." and repeats the question. It
-  has to be typed in full, and it passes over commands and refused lines.
 - Quitting, or the end of input, reveals the pulls so far and the stray, and exits with 0. If you
   quit at the report question, that day's pulls are revealed, and it has no report.

@@ -38,6 +38,16 @@ test "a game runs for seven days, and ends with a verdict" {
   expect from_ending(output).contains("The palace comes down on")
 }
 
+const readme: [u8] = embed "../README.md"
+
+test "the example in README.md is what the game prints" {
+  first_day = play(11, :loyal, "sse sse b").cut_text("\n======== Day 1").1?.cut_text("\n\n").0
+    else panic("no first day")
+  shown = "======== Day 1{first_day}".lines().map(line => "    {line}\n").join("")
+  expect readme.contains(`    printf 'sse\nsse\nb\n' | tmp/main --seed 11 --role loyal | `)
+  expect readme.contains("It prints this:\n\n{shown}\n")
+}
+
 test "mistakes and commands never cost a turn" {
   noise = concat(["south ssss help map log me ", [u8(255)]])
   var noisy = List<u8>()

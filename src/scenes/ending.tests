@@ -18,7 +18,7 @@ test "the game ends politely when the input does" {
 }
 
 test "quitting at any question reveals the stray and the pulls so far" {
-  // This is README.md's example. It stops at the first vote, or the second call or pull.
+  // It stops at the first vote, or the second call or pull.
   replies = each("- -", "- - g", "- - g -") + each("", " quit {whole_game}")
   output = play(11, :loyal, replies)
   expect labeled(output, "Needs") == ["-    wwww      cleared  wwww     wwww      nnww"]
